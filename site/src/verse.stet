@@ -1,0 +1,93 @@
+// A verse is the tune that grows on both arms, from one harvest to the next.
+import json { Json }
+import ./almanac { VerseNumber }
+import ./arm { Arm, Ripeness }
+import ./bristles { Bristle, Side, are_neighbors }
+import ./current { Current, share }
+
+pub const fewest_notes = 5
+pub const most_notes = 10
+
+pub type Verse { pub readonly number: VerseNumber, pub readonly low: Arm, pub readonly high: Arm }
+  claim @low.seed_count == 2 and @high.seed_count == 3
+  // The garden never starves, and it never clogs.
+  claim fewest_notes <= @low.colonies.size + @high.colonies.size <= most_notes
+
+pub Verse is Json
+
+pub fn Verse.first(luck: Size) -> Verse {
+  Verse { number: 1, low: Arm(2, luck), high: Arm(3, luck / 9) }
+}
+
+pub fn Verse.arm(self, side: Side) -> read Arm {
+  if side == :low { @low } else { @high }
+}
+
+pub fn Verse.ripeness(self, bristle: Bristle) -> Ripeness {
+  @arm(bristle.side).ripeness(bristle.place)
+}
+
+pub fn Verse.note_count(self) -> Int { @low.colonies.size + @high.colonies.size }
+
+pub fn Verse.sprout_count(self) -> Int { @low.sprout_count() + @high.sprout_count() }
+
+// Whether there's something new on each arm, and every note has ripened enough to be heard.
+pub fn Verse.is_ready(self) -> Bool {
+  @low.sprout_count() >= 1 and @high.sprout_count() >= 1 and @low.is_ripe() and @high.is_ripe()
+}
+
+pub fn Verse.feed(edit self, bristle: Bristle, ration: Ripeness) {
+  match bristle.side {
+    :low => @low.feed(bristle.place, ration)
+    :high => @high.feed(bristle.place, ration)
+  }
+}
+
+fn Verse.has_room(self, side: Side, current: Current) -> Bool {
+  room = almanac.season(@number).room
+  @sprout_count() < room and @arm(side).sprout_count() < share(current, side, room)
+}
+
+// Spreads a speck on each arm that has room for one.
+pub fn Verse.spread(edit self, current: Current, luck: Size) {
+  if @has_room(:low, current) { @low.spread(luck) }
+  if @has_room(:high, current) { @high.spread(luck / 1000) }
+}
+
+// The verse that the leftovers of this one begin.
+pub fn Verse.next(self) -> Verse {
+  require @is_ready()
+  claim result.descends_from(self) and result.sprout_count() == 0
+
+  Verse { number: @number + 1, low: @low.combed(), high: @high.combed() }
+}
+
+pub fn Verse.descends_from(self, parent: Verse) -> Bool {
+  @number - 1 == parent.number
+    and is_left_over(@low, parent.low)
+    and is_left_over(@high, parent.high)
+}
+
+fn is_left_over(child: Arm, parent: Arm) -> Bool {
+  parent.has(child.fallow) and child.colonies.all(colony => parent.has(colony.source))
+}
+
+// What descent means to a listener, for each arm.
+pub proof fn descent_is_audible(child: Verse, parent: Verse, side: Side) {
+  require child.descends_from(parent)
+
+  // The seeds, of which there are two on the low arm and three on the high, are the parent's notes.
+  claim every i in 0..child.arm(side).seed_count {
+    parent.arm(side).has(child.arm(side).colonies[i].place)
+  }
+
+  // Any other note is next to one of the parent's.
+  claim every note in child.arm(side).colonies {
+    any theirs in parent.arm(side).colonies {
+      note.place == theirs.place or are_neighbors(note.place, theirs.place)
+    }
+  }
+
+  // The tune isn't just repeated.
+  claim any theirs in parent.arm(side).colonies { not child.arm(side).has(theirs.place) }
+}
