@@ -14,6 +14,9 @@ pub const places: List<Place> = [0, 1, 2, 3, 4, 5, 6, 7, 8, 9, 10, 11, 12]
 
 pub data Bristle { side: Side, place: Place }
 
+pub const all: List<Bristle> =
+  Side.all.flat_map(side => places.map(place => Bristle { side, place }))
+
 // Long and short bristles alternate, so their tips stand in two staggered rows.
 pub fn is_long(place: Place) -> Bool { place % 2 == 0 }
 
