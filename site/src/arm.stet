@@ -115,10 +115,11 @@ pub fn Arm.combed(self) -> Arm {
     }
   }
 
-  by_ripeness = @colonies.sorted_by(colony => colony.ripeness)
+  // Among equals the oldest is eaten, or an arm that's full would keep the same seeds for ever.
+  ripest_first = (copy @colonies).sorted_by(colony => -colony.ripeness)
   Arm {
-    colonies: by_ripeness[..@seed_count].map(colony => seed(colony.place, speck)),
+    colonies: ripest_first[@sprout_count()..].map(colony => seed(colony.place, speck)),
     seed_count: @seed_count,
-    fallow: by_ripeness[by_ripeness.size - 1].place,
+    fallow: ripest_first[0].place,
   }
 }

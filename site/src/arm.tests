@@ -29,6 +29,13 @@ test "the comb misses the least ripe, and the ripest bristle lies fallow" {
   arm.feed(2, 90)
   arm.feed(0, 20)
   left = arm.combed()
-  expect places_of(left) == [1, 6] and left.fallow == 2
+  expect places_of(left) == [6, 1] and left.fallow == 2
   expect left.ripeness(6) == 5
+}
+
+test "when every colony is full, the comb misses the youngest" {
+  var arm = Arm(2, 0)
+  arm.spread(0)
+  for place in bristles.places { arm.feed(place, 100) }
+  expect places_of(arm.combed()) == [6, 1] and arm.combed().fallow == 0
 }

@@ -1,0 +1,112 @@
+// The garden's life, a beat at a time: feed, spread, harvest, and begin again.
+import ./arm { Arm }
+import ./bristles { Bristle, Place, Side }
+import ./current { Current, least_ration, ration }
+import ./rhythm { Motion, stroke, sway }
+import ./verse { Verse }
+
+// The seeds are heard alone for a sway. Then specks spread at each of the crab's next four turns.
+const first_spread = 2 * stroke - 2
+pub const spreading_ends = 5 * stroke
+
+const longest_growth = 6 * sway
+
+// Ten of the garden's years, which is more than an hour.
+pub const harvests_kept = 120
+
+// The verse is replaced as soon as the crab starts combing, so what it eats is the last harvest.
+pub type Garden {
+  pub readonly verse: Verse,
+  pub readonly harvests: List<Verse>,
+  pub readonly motion: Motion,
+}
+  // Every verse descends from the last harvest, and was ready when it was harvested itself.
+  claim is_lineage(@harvests)
+  claim if @harvests.size > 0 { @verse.descends_from(@harvests[@harvests.size - 1]) }
+  claim @harvests.size <= harvests_kept
+  // Neither growing nor combing can go on for ever, so the next harvest always comes.
+  claim if @motion is :swaying(beat) { beat < longest_growth and is_on_schedule(@verse, beat) }
+  claim if @motion is :combing(beat) {
+    beat < rhythm.harvest_beats and @harvests.size > 0 and @verse.sprout_count() == 0
+  }
+
+// Whether each of these verses was ready to eat, and descends from the one before it.
+spec fn is_lineage(harvests: [Verse]) -> Bool {
+  (harvests.all(harvest => harvest.is_ready()))
+    and every i in 1..harvests.size { harvests[i].descends_from(harvests[i - 1]) }
+}
+
+// How far a verse must have come by this beat, however mean the current has been.
+spec fn is_on_schedule(verse: Verse, beat: Size) -> Bool {
+  (if beat < first_spread {
+    verse.sprout_count() == 0
+  } else {
+    verse.low.sprout_count() >= 1 and verse.high.sprout_count() >= 1
+  })
+    and has_been_fed(verse.low, :low, beat)
+    and has_been_fed(verse.high, :high, beat)
+}
+
+spec fn has_been_fed(fed: Arm, side: Side, beat: Size) -> Bool {
+  every colony in fed.colonies {
+    colony.ripeness >= min(arm.ripe, least_ration * meals_since_spreading(side, colony.place, beat))
+  }
+}
+
+spec fn meals_since_spreading(side: Side, place: Place, beat: Size) -> Int {
+  this_stroke = if beat % stroke >= rhythm.turn_in_water(side, place, beat) { 1 } else { 0 }
+  beat / stroke - spreading_ends / stroke + this_stroke
+}
+
+pub fn Garden.new(luck: Size) -> Garden {
+  Garden { verse: Verse.first(luck), harvests: [], motion: :swaying(0) }
+}
+
+// Moves on by one beat.
+pub fn Garden.advance(edit self, current: Current, luck: Size) {
+  // Only a harvest changes the record, and what it records is the verse that was growing.
+  claim if @motion == :combing(0) {
+    @harvests.last() == old @verse
+  } else {
+    @harvests == old @harvests
+  }
+
+  match @motion {
+    :combing(beat) if beat + 1 < rhythm.harvest_beats => @motion = :combing(beat + 1)
+    :combing(_) => @motion = :swaying(0)
+    :swaying(beat) if is_at_fullest(@verse, beat + 1) => @harvest()
+    :swaying(beat) => {
+      grow(edit @verse, beat + 1, current, luck)
+      @motion = :swaying(beat + 1)
+    }
+  }
+}
+
+// The crab waits until no more can sprout and all is ripe, and then it finishes the phrase.
+fn is_at_fullest(verse: Verse, beat: Size) -> Bool {
+  beat > spreading_ends and beat % sway == 0 and verse.is_ready()
+}
+
+pub fn is_spreading_beat(beat: Size) -> Bool {
+  first_spread <= beat < spreading_ends and beat % stroke == first_spread % stroke
+}
+
+fn grow(edit verse: Verse, beat: Size, current: Current, luck: Size) {
+  feed(edit verse, :low, beat, ration(current, :low, luck))
+  feed(edit verse, :high, beat, ration(current, :high, luck / 5))
+  if is_spreading_beat(beat) { verse.spread(current, luck) }
+}
+
+fn feed(edit verse: Verse, side: Side, beat: Size, amount: arm.Ripeness) {
+  place = rhythm.place_in_water(side, beat) else return
+  verse.feed(Bristle { side, place }, amount)
+}
+
+fn Garden.harvest(edit self) {
+  require @verse.is_ready()
+
+  if @harvests.size == harvests_kept { _ = @harvests.remove(0) }
+  @harvests.push(@verse)
+  @verse = @verse.next()
+  @motion = :combing(0)
+}

@@ -1,0 +1,50 @@
+import random
+
+const beats_in_an_hour = 13_334
+
+expect rhythm.beat_length * beats_in_an_hour >= 1h
+expect rhythm.beat_length * (longest_growth + rhythm.harvest_beats) < 1m
+
+fn notes_of(verse: Verse) -> List<Bristle> { bristles.all.filter(it => verse.ripeness(it) > 0) }
+
+// Leaves a garden for an hour, with each of these currents in turn for a few seconds.
+fn after_an_hour(seed: Size, currents: [Current]) -> Garden {
+  var rng = random.new(seed)
+  var garden = Garden(seed)
+  for beat in 0..beats_in_an_hour {
+    garden.advance(currents[beat / 23 % currents.size], rng.below(1_000_000))
+  }
+
+  garden
+}
+
+const weathers: List<List<Current>> = [[0], [-2], [2], [-2, 2, 1, -1, 0]]
+
+test "an hour brings a steady supply of related tunes" {
+  harvests = after_an_hour(each(1, 2, 3), weathers[each(0..4)]).harvests
+  expect 60 <= harvests.size < harvests_kept
+  tunes = harvests.map(notes_of)
+  for i in 1..tunes.size {
+    shared = tunes[i].count(note => tunes[i - 1].has(note))
+    expect 2 * shared >= tunes[i].size and tunes[i] != tunes[i - 1]
+  }
+
+  // It doesn't fall into a rut, or huddle at one end of an arm.
+  expect Set.of(tunes).size * 10 >= tunes.size * 9
+  expect Set.of(tunes.flat_map(it => it)).size >= 22
+}
+
+test "in a still current, the first harvest comes after four sways and leaves five specks" {
+  var garden = Garden(0)
+  for _ in 1..128 { garden.advance(0, 0) }
+  expect garden.harvests.is_empty() and garden.verse.note_count() == 9
+  garden.advance(0, 0)
+  expect garden.motion == :combing(0) and garden.harvests.size == 1
+  expect notes_of(garden.verse).map(it => Int(garden.verse.ripeness(it))) == [5, 5, 5, 5, 5]
+}
+
+test "the oldest harvests are forgotten" {
+  var garden = Garden(0)
+  while garden.verse.number < 124 { garden.advance(0, 7) }
+  expect garden.harvests.size == 120 and garden.harvests[0].number == 4
+}
