@@ -110,3 +110,8 @@ fn Garden.harvest(edit self) {
   @verse = @verse.next()
   @motion = :combing(0)
 }
+
+// The verse that's being heard. During a harvest, that's the one that the crab is eating.
+pub fn Garden.heard(self) -> read Verse {
+  if @motion is :combing(_) { @harvests[@harvests.size - 1] } else { @verse }
+}

@@ -96,7 +96,7 @@ fn combing(beats: F64) -> Pose {
   settled = ease(beats, 0.0, F64(rhythm.comb_start)) - ease(beats, end - 5.0, end)
   from = swaying(0.0)
   Pose {
-    body: from.body.toward(at(0.0, 462.0), settled),
+    body: from.body.toward(at(0.0, 446.0), settled),
     tilt: from.tilt * (1.0 - settled),
     low: drawn_in(from.low, :low, settled),
     high: drawn_in(from.high, :high, settled),
@@ -107,7 +107,7 @@ fn combing(beats: F64) -> Pose {
 fn drawn_in(forearm: Forearm, side: Side, settled: F64) -> Forearm {
   turn = (step_along(side, 80.0).degrees() - forearm.step.degrees()) * settled
   Forearm {
-    start: forearm.start.toward(at(outward(side) * 128.0, 420.0), settled),
+    start: forearm.start.toward(at(outward(side) * 128.0, 396.0), settled),
     step: forearm.step.turned(turn),
     lean: -outward(side) * 58.0 * settled,
   }

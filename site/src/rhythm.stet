@@ -42,6 +42,8 @@ pub fn turn_under_comb(bristle: Bristle) -> Int {
 // start of a beat, which leaves time to have its sound ready.
 pub data Touch { bristle: Bristle, delay: F64 }
 
+const mid_beat = 0.5
+
 pub fn touches(motion: Motion) -> List<Touch> {
   match motion {
     :swaying(beat) => Side.all.filter_map(side => water_touch(side, beat))
@@ -50,7 +52,7 @@ pub fn touches(motion: Motion) -> List<Touch> {
 }
 
 fn water_touch(side: Side, beat: Size) -> Touch? {
-  Touch { bristle: Bristle { side, place: try place_in_water(side, beat) }, delay: 0.5 }
+  Touch { bristle: Bristle { side, place: try place_in_water(side, beat) }, delay: mid_beat }
 }
 
 fn comb_touch(bristle: Bristle, beat: Size) -> Touch? {
@@ -61,4 +63,22 @@ fn comb_touch(bristle: Bristle, beat: Size) -> Touch? {
 // When the comb reaches this bristle, in beats from the start of the harvest.
 pub fn comb_time(bristle: Bristle) -> F64 {
   F64(comb_start) + 0.3 + F64(turn_under_comb(bristle)) / F64(combed_per_beat)
+}
+
+// How many beats ago this bristle was last played, if this motion has played it yet.
+pub fn since_played(bristle: Bristle, motion: Motion, part: F64) -> F64? {
+  match motion {
+    :combing(beat) => {
+      since = F64(beat) + part - comb_time(bristle)
+      if since >= 0.0 { since } else { none }
+    }
+    :swaying(beat) => {
+      for earlier in reverse max(beat - sway, 0)..=beat {
+        since = F64(beat - earlier) + part - mid_beat
+        if since >= 0.0 and place_in_water(bristle.side, earlier) == bristle.place { return since }
+      }
+
+      none
+    }
+  }
 }

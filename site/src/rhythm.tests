@@ -31,3 +31,13 @@ test "the comb takes every bristle once, in one even run" {
     expect (run[i].delay - run[i - 1].delay).is_near(1.0 / 3.0, 0.001)
   }
 }
+
+test "a bristle counts as played from the moment of its touch" {
+  third = Bristle { side: :high, place: 2 }
+  expect since_played(third, :swaying(3), 0.25) is none
+  expect since_played(third, :swaying(3), 0.5) == 0.0
+  expect since_played(third, :swaying(27), 0.25) == 23.75
+  expect since_played(third, :swaying(28), 0.5) == 1.0
+  expect since_played(third, :combing(8), 0.5) is none
+  expect since_played(third, :combing(8), 0.75) is not none
+}

@@ -1,0 +1,58 @@
+// The page's state, and the clock that moves it.
+import ./current { Current }
+import ./garden { Garden }
+import ./rhythm { beat_length }
+
+var growing = Garden(luck())
+pub var flow: Current = 0
+pub var is_paused = Window.matches_media("(prefers-reduced-motion: reduce)")
+
+var beat_began = Clock.monotonic()
+var beats_played = 0
+
+// How much of this beat has gone by, from 0 to 1.
+pub var part = 0.0
+
+// A steady count of beats, by which the water and the weeds move.
+pub live time = F64(@beats_played) + @part
+
+pub live motion = @growing.motion
+pub live verse = @growing.verse
+pub live heard = @growing.heard()
+pub live harvests = @growing.harvests
+
+fn luck() -> Size { Random.below(1_000_000_000) }
+
+pub fn toggle_pause() { @is_paused = not @is_paused }
+
+// Beats are kept by a timer, since a hidden tab gets no frames and the music should go on there.
+task keep_time {
+  run while not @is_paused
+
+  @beat_began = Clock.monotonic() - beat_length * (@part * 1000.0).to_int_clamped() / 1000
+  loop {
+    due = @beat_began + beat_length
+    await sleep(max(due - Clock.monotonic(), 0s))
+
+    // After a long gap, as when a laptop wakes, the crab carries on and doesn't rush to catch up.
+    now = Clock.monotonic()
+    @beat_began = if now - due > beat_length / 2 { now } else { due }
+    play_beat()
+  }
+}
+
+fn play_beat() {
+  @growing.advance(@flow, luck())
+  @beats_played += 1
+  @part = 0.0
+}
+
+task animate {
+  run while not @is_paused
+
+  loop {
+    _ = await Window.next_frame()
+    elapsed = Clock.monotonic() - @beat_began
+    @part = (elapsed.float_seconds() / beat_length.float_seconds()).clamp(0.0, 1.0)
+  }
+}

@@ -1,0 +1,24 @@
+// The picture on the front of the packet.
+import ./bristles { Bristle, Side }
+import ./crab
+import ./player
+import ./pose { Pose }
+import ./tufts { Tuft }
+
+pub view Scene() {
+  live posed = Pose(player.motion, player.part)
+
+  <svg
+    class="scene"
+    viewBox="-440 0 880 640"
+    role="img"
+    aria-label="A pale crab over a seep, with {player.heard.low.colonies.size} notes on its low arm and {player.heard.high.colonies.size} on its high arm"
+  >
+    for side in Side.all { <crab.Legs pose={@posed} side={side}/> }
+    for side in Side.all {
+      for place in bristles.places { <Tuft bristle={Bristle { side, place }} pose={@posed}/> }
+      <crab.Arm pose={@posed} side={side} time={player.time}/>
+    }
+    <crab.Body pose={@posed} chewing={0.0}/>
+  </svg>
+}
