@@ -16,6 +16,7 @@ pub var part = 0.0
 // A steady count of beats, by which the water and the weeds move.
 pub live time = F64(@beats_played) + @part
 
+pub live drift = F64(@flow)
 pub live motion = @growing.motion
 pub live verse = @growing.verse
 pub live heard = @growing.heard()

@@ -2,8 +2,11 @@
 import ./bristles { Bristle, Side }
 import ./crab
 import ./player
+import ./point { ease }
 import ./pose { Pose }
+import ./seabed
 import ./tufts { Tuft }
+import ./water { Stream }
 
 pub view Scene() {
   live posed = Pose(player.motion, player.part)
@@ -14,6 +17,15 @@ pub view Scene() {
     role="img"
     aria-label="A pale crab over a seep, with {player.heard.low.colonies.size} notes on its low arm and {player.heard.high.colonies.size} on its high arm"
   >
+    <seabed.Backdrop/>
+    <seabed.TubeWorms time={player.time} drift={player.drift}/>
+    <seabed.Mound/>
+    // The crab sits on the seep to eat, which shuts the water off.
+    <g opacity={1.0 - ease(@posed.settled, 0.0, 0.15)}>
+      for side in Side.all {
+        <Stream side={side} drift={player.drift} time={player.time}/>
+      }
+    </g>
     for side in Side.all { <crab.Legs pose={@posed} side={side}/> }
     for side in Side.all {
       for place in bristles.places { <Tuft bristle={Bristle { side, place }} pose={@posed}/> }
