@@ -2,8 +2,13 @@
 import ./current { Current }
 import ./garden { Garden }
 import ./rhythm { beat_length }
+import ./speaker { Speaker }
+import ./tone { Instrument }
+
+pub type Sound = off | on | unavailable
 
 var growing = Garden(luck())
+pub var sound = Sound.off
 pub var flow: Current = 0
 pub var is_paused = Window.matches_media("(prefers-reduced-motion: reduce)")
 
@@ -26,6 +31,16 @@ fn luck() -> Size { Random.below(1_000_000_000) }
 
 pub fn toggle_pause() { @is_paused = not @is_paused }
 
+pub fn toggle_sound() {
+  if @sound == :on {
+    Speaker.switch_off()
+    @sound = :off
+  } else {
+    @sound = if Speaker.switch_on() { :on } else { :unavailable }
+    @is_paused = false
+  }
+}
+
 // Beats are kept by a timer, since a hidden tab gets no frames and the music should go on there.
 task keep_time {
   run while not @is_paused
@@ -46,6 +61,14 @@ fn play_beat() {
   @growing.advance(@flow, luck())
   @beats_played += 1
   @part = 0.0
+  if @sound == :on { sound_beat() }
+}
+
+fn sound_beat() {
+  late = (Clock.monotonic() - @beat_began).float_seconds()
+  for each_tone in Instrument {}.tones(@motion, @heard, @flow) {
+    Speaker.play(each_tone, max(each_tone.delay * beat_length.float_seconds() - late, 0.0))
+  }
 }
 
 task animate {

@@ -1,0 +1,57 @@
+import test_tabs { css, open_blank_tab, wait }
+import ./helpers { FakeSpeaker, bristles_with, open_garden, tones_played }
+
+with test_tabs, Speaker = FakeSpeaker {}
+
+test "the garden is heard only between Listen and Mute, and not while it's paused" {
+  tab = open_garden()
+  wait(2s)
+  expect tones_played().is_empty()
+  tab.click("Listen")
+  wait(beat_length * 32)
+  expect tones_played().size == 2 * 26
+  tab.click("Pause")
+  wait(5s)
+  tab.click("Mute")
+  tab.click("Resume")
+  wait(5s)
+  expect tones_played().size == 2 * 26 and Speaker.switch_off.calls.size == 1
+}
+
+test "each tone lights its own bristle, and rings only if that has bacteria" {
+  tab = open_garden(frame_rate: 20)
+  tab.click("Listen")
+  wait(240ms)
+  for _ in 0..16 {
+    before = tones_played().size
+    wait(beat_length)
+    (lit, grown) = (bristles_with(tab, "glow"), bristles_with(tab, "cluster"))
+    for played in tones_played()[before..] {
+      expect lit.has(played.bristle)
+      expect (played.partials[0].decay > 0.1) == grown.has(played.bristle)
+    }
+
+    expect lit.size <= 6
+  }
+
+  expect tones_played().size == 26
+  expect Speaker.play.calls.all(call => call.args.seconds_from_now.is_near(0.135, 0.01))
+}
+
+test "the music keeps its time in a hidden tab" {
+  tab = open_garden()
+  tab.click("Listen")
+  tab.hide()
+  wait(beat_length * 32)
+  expect tones_played().size == 2 * 26
+}
+
+test "for someone who wants less motion, the crab waits to be asked" {
+  tab = open_blank_tab()
+  tab.set_reduced_motion(true)
+  tab.visit("/")
+  expect tab.is_visible("Resume")
+  tab.click("Listen")
+  wait(500ms)
+  expect tab.is_visible("Pause") and tab.count(css(".glow")) == 2
+}

@@ -1,0 +1,104 @@
+// Plays tones through Web Audio. It's behind a port, so that tests can listen.
+import browser
+import random
+import ./tone { Partial, Tone }
+
+pub port Speaker {
+  // Answers false if this browser can't make sound.
+  switch_on() -> Bool
+  switch_off()
+  play(tone: Tone, seconds_from_now: F64)
+}
+
+pub data WebAudio {}
+
+pub WebAudio is Speaker {
+  fn switch_on(self) -> Bool { start() }
+  fn switch_off(self) { fade_to(0.0) }
+  fn play(self, tone: Tone, seconds_from_now: F64) { schedule(tone, seconds_from_now) }
+}
+
+// Tones go in at `input`, and everything leaves through `volume`.
+data Mixer { context: AudioContext, input: GainNode, volume: GainNode }
+
+// A browser allows sound only after a click or a key press, so this is made when it's first needed.
+var mixer: Mixer? = none
+
+fn start() -> Bool {
+  if @mixer is none and window.supports("AudioContext") { @mixer = new_mixer(AudioContext()) }
+  fade_to(1.0)
+  wake()
+  @mixer is not none
+}
+
+// A phone suspends the sound for a call, and doesn't always start it again.
+action wake() {
+  restart if running
+
+  if @mixer is some(mixer) {
+    await mixer.context.resume() catch _ {}
+  }
+}
+
+fn fade_to(level: F64) {
+  if @mixer is some(mixer) {
+    mixer.volume.gain.set_target_at_time(level, mixer.context.current_time, 0.04)
+  }
+}
+
+fn new_mixer(context: AudioContext) -> Mixer {
+  input = GainNode(context)
+  echo = ConvolverNode(context, buffer: cavern(context))
+  echo_level = GainNode(context, gain: 0.3)
+  limiter = DynamicsCompressorNode(context, threshold: -9, knee: 8, ratio: 12)
+  volume = GainNode(context, gain: 0)
+  input.connect(limiter)
+  input.connect(echo)
+  echo.connect(echo_level)
+  echo_level.connect(limiter)
+  limiter.connect(volume)
+  volume.connect(context.destination)
+  Mixer { context, input, volume }
+}
+
+// The echo of a large, dark place: muffled noise that dies away over three seconds.
+fn cavern(context: AudioContext) -> AudioBuffer {
+  length = (3.0 * context.sample_rate).to_int_clamped()
+  buffer = context.create_buffer(2, length, context.sample_rate)
+  var rng = random.new(1)
+  for channel in 0..2 {
+    var samples = List<F32>(), muffled = 0.0
+    for i in 0..length {
+      muffled += 0.25 * (2.0 * rng.float() - 1.0 - muffled)
+      samples.push(F32(muffled * (1.0 - F64(i) / F64(length)).powi(4)))
+    }
+
+    buffer.copy_to_channel(Float32Array(samples), channel)
+  }
+
+  buffer
+}
+
+fn schedule(tone: Tone, seconds_from_now: F64) {
+  if @mixer is some(mixer) {
+    // A suspended context's clock stands still, so tones would pile up and then sound all at once.
+    if mixer.context.state != :running { return }
+    panner = StereoPannerNode(mixer.context, pan: tone.pan())
+    panner.connect(mixer.input)
+    begins = mixer.context.current_time + seconds_from_now
+    for partial in tone.partials { sine(mixer.context, partial, begins).connect(panner) }
+  }
+}
+
+fn sine(context: AudioContext, partial: Partial, begins: F64) -> GainNode {
+  peaks = begins + partial.attack
+  wave = OscillatorNode(context, frequency: partial.frequency)
+  envelope = GainNode(context, gain: 0)
+  envelope.gain.set_value_at_time(0, begins)
+  envelope.gain.linear_ramp_to_value_at_time(partial.level, peaks)
+  envelope.gain.set_target_at_time(0, peaks, partial.decay / 7.0)
+  wave.connect(envelope)
+  wave.start(begins)
+  wave.stop(peaks + partial.decay)
+  envelope
+}
