@@ -1,10 +1,10 @@
-import test_tabs { css, open_tab, wait }
+import test_tabs { becomes_true, css, wait }
+import ./helpers { bristles_with, open_garden }
 
 with test_tabs
 
 test "a new garden has 26 bristles and five seeds, which ripen and then spread" {
-  tab = open_tab("/")
-  tab.set_frame_rate(2)
+  tab = open_garden()
   expect tab.count(css(".tuft")) == 26
   expect (tab.count(css(".low .cluster")), tab.count(css(".high .cluster"))) == (2, 3)
   expect tab.count(css(".cluster circle")) == 5 * 4 and tab.count(css(".cluster.ripe")) == 0
@@ -13,8 +13,7 @@ test "a new garden has 26 bristles and five seeds, which ripen and then spread" 
 }
 
 test "a paused crab keeps still, and goes on from where it was" {
-  tab = open_tab("/")
-  tab.set_frame_rate(4)
+  tab = open_garden(frame_rate: 4)
   wait(2s)
   tab.click("Pause")
   stopped_at = tab.attribute(css(".crab-body"), "transform")
@@ -24,4 +23,16 @@ test "a paused crab keeps still, and goes on from where it was" {
   wait(1s)
   expect tab.attribute(css(".crab-body"), "transform") != stopped_at
   expect tab.count(css(".cluster")) == 5
+}
+
+test "the crab combs the crop into its mouth, and leaves five specks where notes were" {
+  tab = open_garden()
+  expect becomes_true(1m, () => tab.count(css(".comb")) > 0)
+  crop = bristles_with(tab, "ripe")
+  expect crop.size == 9
+  expect becomes_true(3s, () => tab.count(css(".mouthful")) > 0)
+  wait(4s)
+  left = bristles_with(tab, "cluster")
+  expect left.size == 5 and left.all(it => crop.has(it))
+  expect tab.count(css(".comb, .mouthful, .ripe")) == 0
 }

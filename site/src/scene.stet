@@ -1,6 +1,7 @@
 // The picture on the front of the packet.
 import ./bristles { Bristle, Side }
 import ./crab
+import ./meal
 import ./player
 import ./point { ease }
 import ./pose { Pose }
@@ -10,6 +11,11 @@ import ./water { Stream }
 
 pub view Scene() {
   live posed = Pose(player.motion, player.part)
+  live into_harvest: F64? = if player.motion is :combing(beat) {
+    F64(beat) + player.part
+  } else {
+    none
+  }
 
   <svg
     class="scene"
@@ -30,7 +36,13 @@ pub view Scene() {
     for side in Side.all {
       for place in bristles.places { <Tuft bristle={Bristle { side, place }} pose={@posed}/> }
       <crab.Arm pose={@posed} side={side} time={player.time}/>
+      if @into_harvest is some(beats) { <meal.Comb pose={@posed} side={side} beats={beats}/> }
     }
-    <crab.Body pose={@posed} chewing={0.0}/>
+    <crab.Body pose={@posed} chewing={@into_harvest.map(meal.chewing) else 0.0}/>
+    if @into_harvest is some(beats) {
+      for side in Side.all {
+        <meal.Mouthfuls pose={@posed} crop={player.heard} side={side} beats={beats}/>
+      }
+    }
   </svg>
 }

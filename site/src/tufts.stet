@@ -2,7 +2,7 @@
 import ./arm { Ripeness }
 import ./bristles { Bristle }
 import ./player
-import ./point { at }
+import ./point { Point, at, ease }
 import ./pose { Pose, tip_height }
 import ./rhythm
 
@@ -35,9 +35,27 @@ pub view Tuft(bristle: Bristle, pose: Pose) {
           <circle class="ripple" r={size * (1.0 + age * 0.6)} opacity={ring.to_fixed(2)}/>
         }
       }
-      if @ripeness > 0 { <Cluster ripeness={@ripeness}/> }
+      if @ripeness > 0 {
+        <g transform="translate({left_to_drift(bristle, pose).svg()})">
+          <Cluster ripeness={@ripeness}/>
+        </g>
+      }
     </g>
   </g>
+}
+
+// A new speck drifts over from its seed while the crab turns round. This is how far off it still
+// is.
+fn left_to_drift(bristle: Bristle, posed: Pose) -> Point {
+  :swaying(beat) = player.motion else return Point {}
+  into_turn = beat % rhythm.stroke - (bristles.per_arm + 1)
+  newest = player.heard.arm(bristle.side).colonies.last() else return Point {}
+  if into_turn < 0 or newest.place != bristle.place or newest.ripeness > arm.speck {
+    return Point {}
+  }
+
+  seed = Bristle { ..bristle, place: newest.source }
+  (posed.tip(seed) - posed.tip(bristle)) * (1.0 - ease(F64(into_turn) + player.part, 0.0, 2.0))
 }
 
 // Barbs on both sides of a shaft, which sweep toward its tip and shorten as they near it.
