@@ -6,14 +6,69 @@
 :root {
   --paper: #f3e7c9;
   --ink: #25211f;
+  --faded: #65563f;
+  --rule: #c3af85;
   --red: #a8321f;
+  --gold: #dfb04a;
   --sea: #0f3b48;
   --shell: #fbf3df;
   --unripe: #a9d36a;
+
+  --font-sans: "Iowan Old Style", "Palatino Linotype", Palatino, Georgia, "Liberation Serif", serif;
+  --font-heading: var(--font-sans);
+  --font-size: 1rem;
+  --radius: 3px;
 }
 
-/* Each arm's crop has its own color. */
-.low { --crop: #f0714b }
-.high { --crop: #f7c23c }
+/* Each arm's crop has its own color, and a darker one for printing on paper. */
+.low { --crop: #f0714b; --crop-ink: #b8401f }
+.high { --crop: #f7c23c; --crop-ink: #9a6a00 }
+
+html { background: #081c26 }
+p { margin: 0 }
+
+/* The two sides lie next to each other if they fit, and are sized to fit the window's height. */
+main {
+  display: flex;
+  flex-wrap: wrap;
+  place-content: center;
+  gap: 1.75rem;
+  min-height: 100dvh;
+  padding: 1rem 0.6rem;
+  background: radial-gradient(ellipse at 50% 20%, #17434e, #081c26 80%);
+}
+
+.packet {
+  container-type: inline-size;
+  display: flex;
+  flex-direction: column;
+  width: min(100%, clamp(34rem, min(46vw, 100vh - 11rem), 52rem));
+  border-radius: 2.2rem 2.2rem 0.3rem 0.3rem / 1.8rem 1.8rem 0.3rem 0.3rem;
+  background: var(--paper) repeating-linear-gradient(#0000 0 3px, #8a6d3308 3px 4px);
+  box-shadow: inset 0 0 3rem #b58f4655, 0 1rem 2.5rem #0009;
+  color: var(--ink);
+}
+
+.flap {
+  padding: 0.5rem 1rem 0.35rem;
+  border-bottom: 1px dashed var(--faded);
+  color: var(--faded);
+  font-size: min(0.72rem, 2.4cqi);
+  letter-spacing: 0.16em;
+  text-align: center;
+  text-transform: uppercase;
+}
+
+.frame {
+  display: flex;
+  flex: 1;
+  flex-direction: column;
+  margin: 1.6cqi 2cqi 2cqi;
+  padding: 1.8cqi 2.2cqi;
+  border: 4px double var(--sea);
+}
+
+button:not(.primary), select { border: 1px solid var(--faded); background-color: transparent; color: var(--ink) }
+button { font-weight: 700 }
 
 .scene { display: block; width: 100%; background: var(--sea) }

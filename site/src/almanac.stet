@@ -31,3 +31,20 @@ expect (month(6), season(6)) == ("August", :summer)
 expect (month(7), season(7)) == ("September", :autumn)
 expect (month(12), season(12)) == ("February", :winter)
 expect (month(13), season(13)) == ("March", :spring)
+
+const habits: List<Text> = [
+  "Early", "Pale", "Dwarf", "Trailing", "Hardy", "Sweet", "Woolly", "Golden", "Climbing", "Late",
+  "Salted", "Giant", "Curled", "Velvet", "Creeping", "Tender", "Midnight", "Frilled", "Wild",
+]
+
+const kinds: List<Text> = [
+  "Murmur", "Lullaby", "Shanty", "Round", "Carol", "Ditty", "Nocturne", "Reel", "Air", "Refrain",
+  "Hornpipe", "Vesper", "Canon", "Ballad", "Lilt", "Pavane", "Chorale",
+]
+
+// A tune is named like a variety of vegetable, and keeps one word of its parent's name.
+pub fn variety(number: VerseNumber) -> Text {
+  "{habits[number / 2 % habits.size]} {kinds[(number - 1) / 2 % kinds.size]}"
+}
+
+expect [variety(1), variety(2), variety(3)] == ["Early Murmur", "Pale Murmur", "Pale Lullaby"]

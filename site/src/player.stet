@@ -1,4 +1,5 @@
 // The page's state, and the clock that moves it.
+import ./bristles { Side }
 import ./current { Current }
 import ./garden { Garden }
 import ./rhythm { beat_length }
@@ -18,16 +19,35 @@ var beats_played = 0
 // How much of this beat has gone by, from 0 to 1.
 pub var part = 0.0
 
+// The current as it's drawn, which follows the real one smoothly.
+pub var drift = 0.0
+
 // A steady count of beats, by which the water and the weeds move.
 pub live time = F64(@beats_played) + @part
 
-pub live drift = F64(@flow)
 pub live motion = @growing.motion
 pub live verse = @growing.verse
 pub live heard = @growing.heard()
 pub live harvests = @growing.harvests
 
 fn luck() -> Size { Random.below(1_000_000_000) }
+
+pub fn set_flow(chosen: Current) { @flow = chosen }
+
+pub fn nudge(toward: Side) {
+  @flow = Current.of(if toward == :high { @flow + 1 } else { @flow - 1 }) else @flow
+}
+
+task ease_drift {
+  restart on @flow
+
+  for _ in 0..20 {
+    @drift += (F64(@flow) - @drift) * 0.2
+    await sleep(20ms)
+  }
+
+  @drift = F64(@flow)
+}
 
 pub fn toggle_pause() { @is_paused = not @is_paused }
 

@@ -1,0 +1,27 @@
+// The packet's running commentary.
+import ./current { Current }
+import ./rhythm { Motion }
+import ./verse { Verse }
+
+// What's happening to the verse that's being heard.
+pub fn progress(motion: Motion, heard: Verse) -> Text {
+  if motion is :combing(_) {
+    "Harvest. The crab combs in {heard.note_count()} notes, and misses a few specks."
+  } else if heard.is_ready() {
+    "In full song. The crab will finish the phrase, and dine."
+  } else if heard.sprout_count() > 0 {
+    "Specks have spread next door, and are ripening."
+  } else if heard.number == 1 {
+    "Freshly sown. Five seeds are taking hold."
+  } else {
+    "Five specks of No. {heard.number - 1} are taking hold."
+  }
+}
+
+pub table describe(current: Current) -> Str {
+  -2   => "Strongly favors the low arm"
+  -1   => "Favors the low arm"
+  0    => "Feeds both arms alike"
+  1    => "Favors the high arm"
+  else => "Strongly favors the high arm"
+}

@@ -1,0 +1,67 @@
+// The front of the packet: its title, the living picture, and the controls.
+import icons { Icon }
+import ./advice
+import ./almanac
+import ./player
+import ./scene { Scene }
+
+pub view Front() {
+  <section class="packet front" aria-label="Front of the packet">
+    <p class="flap">"Kiwa & Daughters · Seed Merchants to the Deep"</p>
+    <div class="frame">
+      <Title/>
+      <div class="plate">
+        <Scene/>
+        <button class="nudge low" aria-label="Favor the low arm" on.click={player.nudge(:low)}>
+          <span><Icon name={icons.arrow_left}/>"Low arm"</span>
+        </button>
+        <button class="nudge high" aria-label="Favor the high arm" on.click={player.nudge(:high)}>
+          <span>"High arm"<Icon name={icons.arrow_right}/></span>
+        </button>
+      </div>
+      <h2 class="ribbon">"No. {player.heard.number} · {almanac.variety(player.heard.number)}"</h2>
+      <p class="progress">{advice.progress(player.motion, player.heard)}</p>
+      <Controls/>
+    </div>
+  </section>
+}
+
+view Title() {
+  <h1><small>"The Crab’s "</small>"Slow Garden"</h1>
+  <p class="seal net"><span>"Net "<b>"26"</b>" notes"</span></p>
+  <p class="seal depth"><span>"Sow at "<b>"1200"</b>" fathoms"</span></p>
+}
+
+view Controls() {
+  <div class="controls">
+    <button class="primary" on.click={player.toggle_sound()}>
+      if player.sound == :on {
+        <Icon name={icons.volume_x}/>"Mute"
+      } else {
+        <Icon name={icons.volume_2}/>"Listen"
+      }
+    </button>
+    <div class="current">
+      <p aria-hidden="true"><b>"Current "</b>{advice.describe(player.flow)}</p>
+      <input
+        type="range"
+        aria-label="Current"
+        aria-valuetext={advice.describe(player.flow)}
+        min="-2"
+        max="2"
+        value={player.flow}
+        on.input={player.set_flow(value)}
+      />
+    </div>
+    <button on.click={player.toggle_pause()}>
+      if player.is_paused {
+        <Icon name={icons.play}/>"Resume"
+      } else {
+        <Icon name={icons.pause}/>"Pause"
+      }
+    </button>
+  </div>
+  if player.sound == :unavailable {
+    <p role="alert">"This browser can’t make sound, but the garden will still grow."</p>
+  }
+}
