@@ -32,6 +32,16 @@ expect (month(7), season(7)) == ("September", :autumn)
 expect (month(12), season(12)) == ("February", :winter)
 expect (month(13), season(13)) == ("March", :spring)
 
+pub fn year(number: VerseNumber) -> Int { (number - 1) / 12 + 1 }
+
+// The verses on a year's page of the calendar, which begins with the parent of that year's first.
+pub fn page_of(wanted_year: Int) -> List<VerseNumber> {
+  List.filled_by(13, i => 12 * (wanted_year - 1) + i).filter_map(number => VerseNumber.of(number))
+}
+
+expect (year(12), year(13)) == (1, 2)
+expect page_of(1).size == 12 and page_of(2).first() == 12 and page_of(2).last() == 24
+
 const habits: List<Text> = [
   "Early", "Pale", "Dwarf", "Trailing", "Hardy", "Sweet", "Woolly", "Golden", "Climbing", "Late",
   "Salted", "Giant", "Curled", "Velvet", "Creeping", "Tender", "Midnight", "Frilled", "Wild",

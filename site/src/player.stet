@@ -5,6 +5,7 @@ import ./garden { Garden }
 import ./rhythm { beat_length }
 import ./speaker { Speaker }
 import ./tone { Instrument }
+import ./verse { Verse }
 
 pub type Sound = off | on | unavailable
 
@@ -29,6 +30,10 @@ pub live motion = @growing.motion
 pub live verse = @growing.verse
 pub live heard = @growing.heard()
 pub live harvests = @growing.harvests
+
+pub fn find_verse(number: Int) -> Verse? {
+  if number == @verse.number { @verse } else { @harvests.first_where(it => it.number == number) }
+}
 
 fn luck() -> Size { Random.below(1_000_000_000) }
 

@@ -1,0 +1,35 @@
+// The back of the packet: the calendar, and the growing advice.
+import ./calendar { Calendar }
+
+pub view Back() {
+  <section class="packet back" aria-label="Back of the packet">
+    <p class="flap">"Yeti Crab · Kiwa puravida · A Hardy Perennial"</p>
+    <div class="frame">
+      <Calendar/>
+      <Directions/>
+    </div>
+  </section>
+}
+
+view Directions() {
+  <dl>
+    <div>
+      <dt>"To grow"</dt>
+      <dd>
+        "Sow in total darkness. Each bristle is a note, and ripens from a tick to a hum as the rising water feeds it."
+      </dd>
+    </div>
+    <div>
+      <dt>"To tend"</dt>
+      <dd>
+        "Thrives on neglect. If you must help, nudge the current. The favored arm sings louder and bears more."
+      </dd>
+    </div>
+    <div>
+      <dt>"To harvest"</dt>
+      <dd>
+        "Leave it to the crab, who always misses a few specks. They never come quite true from seed."
+      </dd>
+    </div>
+  </dl>
+}

@@ -1,0 +1,120 @@
+// The planting calendar, which shows a year of verses and traces each note to the speck it came
+// from.
+import icons { Icon }
+import ./almanac { VerseNumber }
+import ./bristles { Place, Side }
+import ./player
+import ./verse { Verse }
+
+pub view Calendar() {
+  // This is none while the calendar follows the garden.
+  var turned_to: Int? = none
+  live first_year = almanac.year(player.harvests.first()?.number else player.verse.number)
+  live this_year = almanac.year(player.verse.number)
+  live year = (@turned_to else @this_year).clamp(@first_year, @this_year)
+
+  fn turn_to(wanted: Int) {
+    @turned_to = if wanted < @this_year { wanted } else { none }
+  }
+
+  <header>
+    <h2>"Planting Calendar"</h2>
+    <button
+      class="icon small"
+      aria-label="Earlier year"
+      disabled={@year == @first_year}
+      on.click={turn_to(@year - 1)}
+    >
+      <Icon name={icons.chevron_left}/>
+    </button>
+    <b class="year">"Year {@year}"</b>
+    <button
+      class="icon small"
+      aria-label="Later year"
+      disabled={@year == @this_year}
+      on.click={turn_to(@year + 1)}
+    >
+      <Icon name={icons.chevron_right}/>
+    </button>
+  </header>
+  <div class="headings" aria-hidden="true">
+    <span>"Sown"</span>
+    <span>"Variety"</span>
+    <span class="arms"><span class="low">"Low arm"</span><span class="high">"High arm"</span></span>
+  </div>
+  <ol aria-label="The verses of year {@year}">
+    for number in almanac.page_of(@year) { <Month number={number}/> }
+  </ol>
+  <p class="legend">
+    <span><i class="eaten"></i>"eaten"</span>
+    <span><i class="missed"></i>"left a speck"</span>
+    <span><i class="growing"></i>"growing now"</span>
+    <span>"Lines lead back to the parent."</span>
+  </p>
+}
+
+view Month(number: VerseNumber) {
+  live sown = player.find_verse(number)
+  live child = player.find_verse(number + 1)
+
+  <li class={almanac.season(number).name} aria-current={player.heard.number == number}>
+    <span class="month">{almanac.month(number).first_bytes(3)}</span>
+    if @sown is some(sown) {
+      <span class="variety">
+        <b>{almanac.variety(number)}</b>
+        <small>
+          if number == 1 { "No. 1, from the packet" } else { "No. {number}, from No. {number - 1}" }
+        </small>
+      </span>
+      <svg
+        role="img"
+        aria-label="{sown.low.colonies.size} low notes and {sown.high.colonies.size} high"
+      >
+        for side in Side.all { <Bed sown={sown} child={@child} side={side}/> }
+      </svg>
+    }
+  </li>
+}
+
+// One arm's bristles, as a row of plants. Its lines begin in the middle of the month above.
+view Bed(sown: Verse, child: Verse?, side: Side) {
+  colonies = sown.arm(side).colonies
+
+  <g class={side.name}>
+    for place in bristles.places {
+      <circle class="bare" cx="{across(side, place)}%" cy="50%" r="1"/>
+    }
+    if sown.number > 1 {
+      for colony in colonies {
+        <line
+          class.sprout={colony.source != colony.place}
+          x1="{across(side, colony.source)}%"
+          y1="-50%"
+          x2="{across(side, colony.place)}%"
+          y2="50%"
+        />
+      }
+    }
+    for colony in colonies {
+      <circle
+        class={fate(child, side, colony.place).name}
+        cx="{across(side, colony.place)}%"
+        cy="50%"
+        r="{1.0 + F64(colony.ripeness) / 90.0}%"
+      />
+    }
+  </g>
+}
+
+type Fate = growing | missed | eaten
+
+fn fate(child: Verse?, side: Side, place: Place) -> Fate {
+  next = child else return :growing
+  if next.arm(side).colonies.any(colony => colony.source == place) { :missed } else { :eaten }
+}
+
+// A percentage of the row's width. As in the picture, the elbows are in the middle.
+fn across(side: Side, place: Place) -> F64 {
+  from_middle = 4.5 + 3.5 * F64(place)
+  if side == :low { 50.0 - from_middle } else { 50.0 + from_middle }
+}

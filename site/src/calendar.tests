@@ -1,0 +1,38 @@
+import test_tabs { BrowserTab, css, wait }
+import ./bristles { Bristle }
+import ./helpers { bristles_with, open_garden }
+
+with test_tabs
+
+expect (across(:low, 12), across(:low, 0), across(:high, 0), across(:high, 12))
+  == (3.5, 45.5, 54.5, 96.5)
+
+// The bristles that a row of the calendar has such a mark for, going by one of its attributes.
+fn marked(tab: BrowserTab, row: Int, mark: Str, attribute: Str = "cx") -> List<Bristle> {
+  bristles.all.filter(it => {
+    tab.count(css("li:nth-child({row}) {mark}[{attribute}='{across(it.side, it.place)}%']")) > 0
+  })
+}
+
+test "the calendar shows what grew on the arms, and traces the next verse to what was missed" {
+  set_time_limit(120s)
+  tab = open_garden()
+  expect tab.count(css(".month")) == 12 and tab.count(css("li line")) == 0
+  expect tab.is_disabled("Earlier year") and tab.is_disabled("Later year")
+  wait(30s)
+  crop = bristles_with(tab, "cluster")
+  expect crop.size == 9 and marked(tab, 1, ".growing") == crop
+
+  wait(12s)
+  specks = bristles_with(tab, "cluster")
+  expect specks.size == 5 and marked(tab, 1, ".missed") == specks
+  expect marked(tab, 1, ".eaten") == crop.filter(it => not specks.has(it))
+  expect tab.texts(css(".variety b")) == ["Early Murmur", "Pale Murmur"]
+  expect tab.texts(css(".variety small")) == ["No. 1, from the packet", "No. 2, from No. 1"]
+  expect tab.texts(css("li[aria-current=true] .month")) == ["Apr"]
+
+  wait(14s)
+  expect marked(tab, 1, ".missed") == specks and marked(tab, 2, "line", attribute: "x1") == specks
+  grown = bristles_with(tab, "cluster")
+  expect grown.size == 9 and marked(tab, 2, "line", attribute: "x2") == grown
+}
