@@ -68,7 +68,7 @@ main {
   border: 4px double var(--sea);
 }
 
-button:not(.primary), select { border: 1px solid var(--faded); background-color: transparent; color: var(--ink) }
+button:not(.primary, .danger, .nudge), select { border: 1px solid var(--faded); background-color: transparent; color: var(--ink) }
 button { font-weight: 700 }
 
 .scene { display: block; width: 100%; background: var(--sea) }

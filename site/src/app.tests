@@ -1,5 +1,5 @@
 import test_tabs { becomes_true, css, wait }
-import ./helpers { bristles_with, open_garden }
+import ./helpers { bristles_with, comes_true, open_garden }
 
 with test_tabs
 
@@ -27,9 +27,10 @@ test "a paused crab keeps still, and goes on from where it was" {
 
 test "the crab combs the crop into its mouth, and leaves five specks where notes were" {
   tab = open_garden()
-  expect becomes_true(1m, () => tab.count(css(".comb")) > 0)
+  expect comes_true(() => tab.has_text(css(".progress"), "Harvest"))
   crop = bristles_with(tab, "ripe")
   expect crop.size == 9
+  expect comes_true(() => tab.count(css(".comb")) > 0)
   expect becomes_true(3s, () => tab.count(css(".mouthful")) > 0)
   wait(4s)
   left = bristles_with(tab, "cluster")

@@ -1,5 +1,20 @@
 // The back of the packet: the calendar, and the growing advice.
+import widgets/dialog
 import ./calendar { Calendar }
+import ./player
+
+action ask_to_sow_afresh() {
+  skip if running
+
+  is_sure = await dialog.confirm(
+    "Open a new packet?",
+    detail: "This garden and its calendar will be dug up, and new seeds sown.",
+    accept: "Dig it up",
+    decline: "Keep growing",
+    is_destructive: true,
+  )
+  if is_sure { player.sow_afresh() }
+}
 
 pub view Back() {
   <section class="packet back" aria-label="Back of the packet">
@@ -7,6 +22,9 @@ pub view Back() {
     <div class="frame">
       <Calendar/>
       <Directions/>
+      <footer>
+        <button on.click={ask_to_sow_afresh()}>"New packet"</button>
+      </footer>
     </div>
   </section>
 }

@@ -13,6 +13,13 @@ pub view Calendar() {
   live this_year = almanac.year(player.verse.number)
   live year = (@turned_to else @this_year).clamp(@first_year, @this_year)
 
+  // A new packet takes away the year that the calendar was turned to, so it follows again.
+  task follow_new_packet {
+    restart on @this_year
+
+    if @year == @this_year { @turned_to = none }
+  }
+
   fn turn_to(wanted: Int) {
     @turned_to = if wanted < @this_year { wanted } else { none }
   }

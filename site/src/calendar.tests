@@ -1,6 +1,6 @@
 import test_tabs { BrowserTab, css, wait }
 import ./bristles { Bristle }
-import ./helpers { bristles_with, open_garden }
+import ./helpers { bristles_with, grown_garden, open_garden, open_saved }
 
 with test_tabs
 
@@ -35,4 +35,17 @@ test "the calendar shows what grew on the arms, and traces the next verse to wha
   expect marked(tab, 1, ".missed") == specks and marked(tab, 2, "line", attribute: "x1") == specks
   grown = bristles_with(tab, "cluster")
   expect grown.size == 9 and marked(tab, 2, "line", attribute: "x2") == grown
+}
+
+test "a year's page begins with its parent, and the pages turn as far as the record goes" {
+  tab = open_saved(grown_garden(25))
+  expect tab.texts(css(".year")) == ["Year 3"] and tab.is_disabled("Later year")
+  expect tab.texts(css(".variety small"))
+    == ["No. 24, from No. 23", "No. 25, from No. 24", "No. 26, from No. 25"]
+  expect tab.texts(css(".month"))[..3] == ["Feb", "Mar", "Apr"]
+  tab.click("Earlier year")
+  tab.click("Earlier year")
+  expect tab.is_disabled("Earlier year") and tab.count(css("li .missed")) == 12 * 5
+  tab.click("Later year")
+  expect tab.texts(css(".year")) == ["Year 2"] and tab.count(css(".variety")) == 13
 }

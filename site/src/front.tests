@@ -1,5 +1,5 @@
-import test_tabs { becomes_true, css, role, wait }
-import ./helpers { FakeSpeaker, open_garden }
+import test_tabs { css, role, wait }
+import ./helpers { FakeSpeaker, comes_true, open_garden }
 import ./speaker { Speaker }
 
 test "nudges move the current a step at a time, and stop at its ends" with test_tabs {
@@ -39,7 +39,7 @@ test "the caption follows a verse from sowing to harvest and on to its child" wi
     "In full song. The crab will finish the phrase, and dine.",
     "Harvest. The crab combs in 9 notes, and misses a few specks.",
   ] {
-    expect becomes_true(30s, () => tab.is_visible(caption))
+    expect comes_true(() => tab.is_visible(caption))
     expect tab.is_visible("No. 1 · Early Murmur")
   }
 

@@ -21,7 +21,8 @@ pub type Garden {
   pub readonly motion: Motion,
 }
   // Every verse descends from the last harvest, and was ready when it was harvested itself.
-  claim is_lineage(@harvests)
+  claim every harvest in @harvests { harvest.is_ready() }
+  claim every i in 1..@harvests.size { @harvests[i].descends_from(@harvests[i - 1]) }
   claim if @harvests.size > 0 { @verse.descends_from(@harvests[@harvests.size - 1]) }
   claim @harvests.size <= harvests_kept
   // Neither growing nor combing can go on for ever, so the next harvest always comes.
@@ -31,9 +32,13 @@ pub type Garden {
   }
 
 // Whether each of these verses was ready to eat, and descends from the one before it.
-spec fn is_lineage(harvests: [Verse]) -> Bool {
-  (harvests.all(harvest => harvest.is_ready()))
-    and every i in 1..harvests.size { harvests[i].descends_from(harvests[i - 1]) }
+fn is_lineage(harvests: [Verse]) -> Bool {
+  for i, harvest in harvests {
+    if not harvest.is_ready() { return false }
+    if i > 0 and not harvest.descends_from(harvests[i - 1]) { return false }
+  }
+
+  true
 }
 
 // How far a verse must have come by this beat, however mean the current has been.
@@ -60,6 +65,16 @@ spec fn meals_since_spreading(side: Side, place: Place, beat: Size) -> Int {
 
 pub fn Garden.new(luck: Size) -> Garden {
   Garden { verse: Verse.first(luck), harvests: [], motion: :swaying(0) }
+}
+
+// Grows on from the leftovers of saved harvests. It's none if no garden could have left them.
+pub fn Garden.resume(take harvests: List<Verse>) -> Garden? {
+  if harvests.size > harvests_kept or not is_lineage(harvests) { return none }
+  last = try harvests.last()
+
+  // No garden lives this long, and counting on from here could overflow.
+  if last.number > Int.max_value() / 2 { return none }
+  Garden { verse: last.next(), harvests, motion: :swaying(0) }
 }
 
 // Moves on by one beat.

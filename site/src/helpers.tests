@@ -1,6 +1,9 @@
 // What the page tests share.
-import test_tabs { BrowserTab, css, open_tab }
+import json
+import random
+import test_tabs { BrowserTab, css, open_tab, wait }
 import ./bristles { Bristle }
+import ./garden { Garden }
 import ./speaker { Speaker }
 import ./tone { Tone }
 
@@ -26,4 +29,30 @@ pub fn bristles_with(tab: BrowserTab, class: Str) -> List<Bristle> {
   bristles.all.filter(
     it => tab.count(css(".tuft.{it.side.name}[data-place='{it.place}'] .{class}")) > 0
   )
+}
+
+// A garden that has just made this many harvests.
+pub fn grown_garden(harvest_count: Int) -> Garden {
+  var rng = random.new(5)
+  var grown = Garden(5)
+  while grown.verse.number <= harvest_count { grown.advance(0, rng.below(1_000_000)) }
+  grown
+}
+
+pub fn open_saved(saved: Garden) -> BrowserTab {
+  tab = open_garden()
+  tab.store(:local, "garden", "\{\"harvests\":{json.encode(saved.harvests)}}")
+  tab.reload()
+  tab.set_frame_rate(1)
+  tab
+}
+
+// Waits up to a minute for this. It looks once a beat, which is much quicker than `becomes_true`.
+pub fn comes_true(condition: fn() -> Bool) -> Bool {
+  for _ in 0..222 {
+    if condition() { return true }
+    wait(270ms)
+  }
+
+  false
 }

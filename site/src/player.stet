@@ -3,13 +3,14 @@ import ./bristles { Side }
 import ./current { Current }
 import ./garden { Garden }
 import ./rhythm { beat_length }
+import ./shed
 import ./speaker { Speaker }
 import ./tone { Instrument }
 import ./verse { Verse }
 
 pub type Sound = off | on | unavailable
 
-var growing = Garden(luck())
+var growing = Garden.resume(shed.harvests) else Garden(luck())
 pub var sound = Sound.off
 pub var flow: Current = 0
 pub var is_paused = Window.matches_media("(prefers-reduced-motion: reduce)")
@@ -36,6 +37,11 @@ pub fn find_verse(number: Int) -> Verse? {
 }
 
 fn luck() -> Size { Random.below(1_000_000_000) }
+
+pub fn sow_afresh() {
+  @growing = Garden(luck())
+  shed.keep_harvests([])
+}
 
 pub fn set_flow(chosen: Current) { @flow = chosen }
 
@@ -87,6 +93,7 @@ fn play_beat() {
   @beats_played += 1
   @part = 0.0
   if @sound == :on { sound_beat() }
+  if @motion == :combing(0) { shed.keep_harvests(@harvests) }
 }
 
 fn sound_beat() {

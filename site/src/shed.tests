@@ -1,0 +1,57 @@
+import test_tabs { css, wait }
+import ./helpers { bristles_with, grown_garden, open_garden, open_saved }
+
+with test_tabs
+
+test "after a reload, the garden grows on from its last harvest" {
+  tab = open_garden()
+  wait(42s)
+  specks = bristles_with(tab, "cluster")
+  tab.reload()
+  expect tab.is_visible("No. 2 · Pale Murmur") and bristles_with(tab, "cluster") == specks
+}
+
+test "a save that no garden could have left is replaced by a new packet" {
+  three = grown_garden(3).harvests
+  one = json.encode(Saved { harvests: [three[0]] })
+  damaged = each(
+    "kelp",
+    json.encode(Saved { harvests: [three[0], three[2]] }),
+    one.replace(`"seed_count":3`, `"seed_count":9`),
+    one.replace(`"number":1`, `"number":9223372036854775807`),
+  )
+  tab = open_garden()
+  tab.store(:local, "garden", damaged)
+  tab.reload()
+  expect tab.is_visible("No. 1 · Early Murmur") and tab.count(css(".cluster")) == 5
+}
+
+test "a new packet is opened only once that's confirmed" {
+  tab = open_saved(grown_garden(14))
+  tab.click("New packet")
+  tab.click("Keep growing")
+  expect tab.is_visible("No. 15, from No. 14")
+  tab.click("New packet")
+  tab.click("Dig it up")
+  expect tab.texts(css(".variety small")) == ["No. 1, from the packet"]
+  tab.reload()
+  expect tab.texts(css(".variety small")) == ["No. 1, from the packet"]
+}
+
+test "two tabs each keep to their own line, and what's saved is one of those lines whole" {
+  set_time_limit(120s)
+  first = open_garden()
+  wait(3s)
+  second = open_saved(grown_garden(2))
+  wait(55s)
+  expect first.count(css(".variety")) == 2 and second.count(css(".variety")) == 4
+  first.reload()
+  expect first.count(css(".variety")) == 4
+}
+
+test "the garden goes on when there's no room to save it" {
+  tab = open_garden()
+  tab.set_storage_full(true)
+  wait(42s)
+  expect tab.is_visible("No. 2 · Pale Murmur")
+}
