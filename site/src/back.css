@@ -20,6 +20,7 @@ footer {
   border-top: 1px solid var(--rule);
 }
 
+label { display: flex; align-items: center; gap: 0.4rem; margin: 0; font-size: 0.9rem; font-weight: 700 }
 footer :is(button, select) { width: auto; height: 2rem; min-height: 0; padding-block: 0; font-size: 0.9rem }
 
 @container (width < 480px) {

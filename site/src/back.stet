@@ -2,6 +2,9 @@
 import widgets/dialog
 import ./calendar { Calendar }
 import ./player
+import ./shed
+import ./tone { Voice }
+import ./tuning { Tuning }
 
 action ask_to_sow_afresh() {
   skip if running
@@ -23,10 +26,26 @@ pub view Back() {
       <Calendar/>
       <Directions/>
       <footer>
+        <InstrumentChoices/>
         <button on.click={ask_to_sow_afresh()}>"New packet"</button>
       </footer>
     </div>
   </section>
+}
+
+view InstrumentChoices() {
+  <label>
+    "Tuning"
+    <select value={shed.instrument.tuning} on.change={shed.choose_tuning(value)}>
+      for choice in Tuning.all { <option value={choice.name}>{choice.label}</option> }
+    </select>
+  </label>
+  <label>
+    "Voice"
+    <select value={shed.instrument.voice} on.change={shed.choose_voice(value)}>
+      for choice in Voice.all { <option value={choice.name}>{choice.label}</option> }
+    </select>
+  </label>
 }
 
 view Directions() {

@@ -5,7 +5,6 @@ import ./garden { Garden }
 import ./rhythm { beat_length }
 import ./shed
 import ./speaker { Speaker }
-import ./tone { Instrument }
 import ./verse { Verse }
 
 pub type Sound = off | on | unavailable
@@ -98,8 +97,8 @@ fn play_beat() {
 
 fn sound_beat() {
   late = (Clock.monotonic() - @beat_began).float_seconds()
-  for each_tone in Instrument {}.tones(@motion, @heard, @flow) {
-    Speaker.play(each_tone, max(each_tone.delay * beat_length.float_seconds() - late, 0.0))
+  for tone in shed.instrument.tones(@motion, @heard, @flow) {
+    Speaker.play(tone, max(tone.delay * beat_length.float_seconds() - late, 0.0))
   }
 }
 

@@ -55,3 +55,17 @@ test "for someone who wants less motion, the crab waits to be asked" {
   wait(500ms)
   expect tab.is_visible("Pause") and tab.count(css(".glow")) == 2
 }
+
+test "the chosen tuning and voice are heard, and are remembered" {
+  tab = open_garden()
+  tab.type("Tuning", "Trench")
+  tab.type("Voice", "Driftwood")
+  tab.reload()
+  tab.click("Listen")
+  wait(300ms)
+
+  // This is the high arm's first bristle, which is an F sharp in the Meadow tuning and an F here.
+  partials = tones_played()[1].partials
+  expect partials[0].frequency.is_near(352.4, 0.1)
+  expect partials[partials.size - 1].frequency.is_near(3524.0, 1.0)
+}
