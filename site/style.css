@@ -68,7 +68,8 @@ main {
   border: 4px double var(--sea);
 }
 
-button:not(.primary, .danger, .nudge), select { border: 1px solid var(--faded); background-color: transparent; color: var(--ink) }
+:where(button:not(.primary, .danger)), select { border: 1px solid var(--faded); background-color: transparent; color: var(--ink) }
+button:where(:enabled:hover:not(.primary, .danger)) { background-color: var(--shell) }
 button { font-weight: 700 }
 
 .scene { display: block; width: 100%; background: var(--sea) }

@@ -4,9 +4,11 @@ import ./rhythm { Motion }
 import ./verse { Verse }
 
 // What's happening to the verse that's being heard.
-pub fn progress(motion: Motion, heard: Verse) -> Text {
+pub fn progress(motion: Motion, heard: Verse, growing: Verse) -> Text {
   if motion is :combing(_) {
     "Harvest. The crab combs in {heard.note_count()} notes, and misses a few specks."
+  } else if heard.number != growing.number {
+    "Played from memory, while No. {growing.number} waits."
   } else if heard.is_ready() {
     "In full song. The crab will finish the phrase, and dine."
   } else if heard.sprout_count() > 0 {

@@ -41,6 +41,21 @@ circle { stroke: var(--crop-ink); stroke-width: 1.2 }
 .missed { fill: var(--crop-ink); background: var(--faded) }
 .growing { fill: var(--unripe); stroke: var(--ink); background: var(--unripe) }
 
+.encore {
+  grid-area: 1 / 4;
+  width: 1.6rem;
+  height: 1.6rem;
+  min-height: 0;
+  padding: 0;
+  border: 0;
+  border-radius: 50%;
+  background: none;
+  color: var(--sea);
+  font-size: 0.75rem;
+}
+
+.encore:hover, .encore.requested { background: var(--red); color: var(--shell) }
+
 .legend { display: flex; flex-wrap: wrap; justify-content: center; gap: 0 1rem; margin: 0.3rem 0; color: var(--faded); font-size: 0.8rem; font-style: italic }
 .legend i { display: inline-block; width: 0.6rem; height: 0.6rem; margin-right: 0.3rem; border: 1px solid var(--faded); border-radius: 50% }
 

@@ -79,8 +79,24 @@ view Month(number: VerseNumber) {
       >
         for side in Side.all { <Bed sown={sown} child={@child} side={side}/> }
       </svg>
+      if @child is not none { <EncoreButton harvest={sown}/> }
     }
   </li>
+}
+
+view EncoreButton(harvest: Verse) {
+  is_requested = player.requested == Int(harvest.number)
+  label = if is_requested { "Stop No. {harvest.number}" } else { "Hear No. {harvest.number} again" }
+
+  <button
+    class="encore"
+    class.requested={is_requested}
+    aria-label={label}
+    title={label}
+    on.click={player.toggle_encore(harvest)}
+  >
+    <Icon name={if is_requested { icons.square } else { icons.play }}/>
+  </button>
 }
 
 // One arm's bristles, as a row of plants. Its lines begin in the middle of the month above.

@@ -20,7 +20,7 @@ pub view Front() {
         </button>
       </div>
       <h2 class="ribbon">"No. {player.heard.number} · {almanac.variety(player.heard.number)}"</h2>
-      <p class="progress">{advice.progress(player.motion, player.heard)}</p>
+      <p class="progress">{advice.progress(player.motion, player.heard, player.verse)}</p>
       <Controls/>
     </div>
   </section>

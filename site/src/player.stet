@@ -5,11 +5,12 @@ import ./garden { Garden }
 import ./rhythm { beat_length }
 import ./shed
 import ./speaker { Speaker }
+import ./stage { Stage }
 import ./verse { Verse }
 
 pub type Sound = off | on | unavailable
 
-var growing = Garden.resume(shed.harvests) else Garden(luck())
+var playing = Stage(Garden.resume(shed.harvests) else Garden(luck()))
 pub var sound = Sound.off
 pub var flow: Current = 0
 pub var is_paused = Window.matches_media("(prefers-reduced-motion: reduce)")
@@ -26,10 +27,11 @@ pub var drift = 0.0
 // A steady count of beats, by which the water and the weeds move.
 pub live time = F64(@beats_played) + @part
 
-pub live motion = @growing.motion
-pub live verse = @growing.verse
-pub live heard = @growing.heard()
-pub live harvests = @growing.harvests
+pub live motion = @playing.motion()
+pub live verse = @playing.garden.verse
+pub live heard = @playing.heard()
+pub live harvests = @playing.garden.harvests
+pub live requested = @playing.requested()
 
 pub fn find_verse(number: Int) -> Verse? {
   if number == @verse.number { @verse } else { @harvests.first_where(it => it.number == number) }
@@ -38,7 +40,7 @@ pub fn find_verse(number: Int) -> Verse? {
 fn luck() -> Size { Random.below(1_000_000_000) }
 
 pub fn sow_afresh() {
-  @growing = Garden(luck())
+  @playing = Stage(Garden(luck()))
   shed.keep_harvests([])
 }
 
@@ -62,12 +64,25 @@ task ease_drift {
 pub fn toggle_pause() { @is_paused = not @is_paused }
 
 pub fn toggle_sound() {
-  if @sound == :on {
-    Speaker.switch_off()
-    @sound = :off
+  if @sound == :on { mute() } else { listen() }
+}
+
+fn listen() {
+  @sound = if Speaker.switch_on() { :on } else { :unavailable }
+  @is_paused = false
+}
+
+fn mute() {
+  Speaker.switch_off()
+  @sound = :off
+}
+
+pub fn toggle_encore(wanted: Verse) {
+  if @requested == Int(wanted.number) {
+    @playing.end_encore()
   } else {
-    @sound = if Speaker.switch_on() { :on } else { :unavailable }
-    @is_paused = false
+    @playing.request(wanted)
+    listen()
   }
 }
 
@@ -88,7 +103,7 @@ task keep_time {
 }
 
 fn play_beat() {
-  @growing.advance(@flow, luck())
+  @playing.advance(@flow, luck())
   @beats_played += 1
   @part = 0.0
   if @sound == :on { sound_beat() }

@@ -1,5 +1,5 @@
 import test_tabs { css, open_blank_tab, wait }
-import ./helpers { FakeSpeaker, bristles_with, open_garden, tones_played }
+import ./helpers { FakeSpeaker, bristles_with, grown_garden, open_garden, open_saved, tones_played }
 
 with test_tabs, Speaker = FakeSpeaker {}
 
@@ -68,4 +68,35 @@ test "the chosen tuning and voice are heard, and are remembered" {
   partials = tones_played()[1].partials
   expect partials[0].frequency.is_near(352.4, 0.1)
   expect partials[partials.size - 1].frequency.is_near(3524.0, 1.0)
+}
+
+test "an old tune is played on the bristles, and then the growing one comes back" {
+  saved = grown_garden(3)
+  first_tune = bristles.all.filter(it => saved.harvests[0].ripeness(it) > 0)
+  tab = open_saved(saved)
+  specks = bristles_with(tab, "cluster")
+  tab.click("Pause")
+  tab.click("Hear No. 1 again")
+  wait(beat_length * 32 + 10ms)
+  expect tab.is_visible("No. 1 · Early Murmur")
+  expect tab.is_visible("Played from memory, while No. 4 waits.")
+  expect bristles_with(tab, "cluster") == first_tune
+  rung = tones_played().filter(it => it.partials[0].decay > 0.1).map(it => it.bristle)
+  expect rung.size == 2 * first_tune.size and Set.of(rung) == Set.of(first_tune)
+  wait(beat_length)
+  expect bristles_with(tab, "cluster") == specks and tab.is_visible("Hear No. 1 again")
+}
+
+test "an encore can be changed, stopped or dug up" {
+  tab = open_saved(grown_garden(3))
+  tab.click("Hear No. 1 again")
+  wait(1s)
+  tab.click("Hear No. 2 again")
+  expect tab.is_visible("No. 2 · Pale Murmur")
+  tab.click("Stop No. 2")
+  expect tab.is_visible("No. 4 · Dwarf Lullaby")
+  tab.click("Hear No. 3 again")
+  tab.click("New packet")
+  tab.click("Dig it up")
+  expect tab.is_visible("Freshly sown. Five seeds are taking hold.")
 }
