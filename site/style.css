@@ -27,7 +27,11 @@
 html { background: #081c26 }
 p { margin: 0 }
 
-/* The two sides lie next to each other if they fit, and are sized to fit the window's height. */
+/* Where the two sides can lie next to each other, the whole print is scaled to fit the window. */
+@media (width >= 64rem) {
+  html { font-size: clamp(0.79rem, min(2.1vh, 1.23vw), 1.5rem) }
+}
+
 main {
   display: flex;
   flex-wrap: wrap;
@@ -42,7 +46,7 @@ main {
   container-type: inline-size;
   display: flex;
   flex-direction: column;
-  width: min(100%, clamp(34rem, min(46vw, 100vh - 11rem), 52rem));
+  width: min(100%, 38rem);
   border-radius: 2.2rem 2.2rem 0.3rem 0.3rem / 1.8rem 1.8rem 0.3rem 0.3rem;
   background: var(--paper) repeating-linear-gradient(#0000 0 3px, #8a6d3308 3px 4px);
   box-shadow: inset 0 0 3rem #b58f4655, 0 1rem 2.5rem #0009;
@@ -68,8 +72,15 @@ main {
   border: 4px double var(--sea);
 }
 
-:where(button:not(.primary, .danger)), select { border: 1px solid var(--faded); background-color: transparent; color: var(--ink) }
+:where(button:not(.primary, .danger)), select {
+  border: 1px solid var(--faded);
+  background-color: transparent;
+  color: var(--ink);
+}
+
 button:where(:enabled:hover:not(.primary, .danger)) { background-color: var(--shell) }
 button { font-weight: 700 }
+
+dialog { background: var(--paper) }
 
 .scene { display: block; width: 100%; background: var(--sea) }

@@ -1,5 +1,5 @@
 import test_tabs { becomes_true, css, wait }
-import ./helpers { bristles_with, comes_true, open_garden }
+import ./helpers { bristles_with, comes_true, grown_garden, open_garden, open_saved }
 
 with test_tabs
 
@@ -36,4 +36,19 @@ test "the crab combs the crop into its mouth, and leaves five specks where notes
   left = bristles_with(tab, "cluster")
   expect left.size == 5 and left.all(it => crop.has(it))
   expect tab.count(css(".comb, .mouthful, .ripe")) == 0
+}
+
+test "the packet fits the window's width, and Listen needs no scrolling" {
+  tab = open_saved(grown_garden(14))
+  for (width, height) in [(320, 640), (375, 740), (1024, 768), (1366, 650), (1920, 1080)] {
+    tab.resize(width, height)
+    expect not tab.overflows_horizontally(css("html"))
+    listen = tab.bounding_box("Listen")
+    expect listen.y + listen.height <= F64(height)
+  }
+}
+
+test "no run of random clicks breaks the page" {
+  set_time_limit(120s)
+  open_saved(grown_garden(14)).run_random_steps(40)
 }

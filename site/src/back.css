@@ -8,7 +8,15 @@ dl {
 }
 
 dl > div { display: block }
-dt { color: var(--red); font-size: 0.74rem; font-weight: 700; letter-spacing: 0.1em; text-transform: uppercase }
+
+dt {
+  color: var(--red);
+  font-size: 0.74rem;
+  font-weight: 700;
+  letter-spacing: 0.1em;
+  text-transform: uppercase;
+}
+
 dd { margin: 0; font-size: 0.85rem; line-height: 1.22 }
 
 footer {
@@ -20,8 +28,22 @@ footer {
   border-top: 1px solid var(--rule);
 }
 
-label { display: flex; align-items: center; gap: 0.4rem; margin: 0; font-size: 0.9rem; font-weight: 700 }
-footer :is(button, select) { width: auto; height: 2rem; min-height: 0; padding-block: 0; font-size: 0.9rem }
+label {
+  display: flex;
+  align-items: center;
+  gap: 0.4rem;
+  margin: 0;
+  font-size: 0.9rem;
+  font-weight: 700;
+}
+
+footer :is(button, select) {
+  width: auto;
+  height: 2rem;
+  min-height: 0;
+  padding-block: 0;
+  font-size: 0.9rem;
+}
 
 @container (width < 480px) {
   dl { grid-template-columns: 1fr }

@@ -123,7 +123,7 @@ view Bed(sown: Verse, child: Verse?, side: Side) {
         class={fate(child, side, colony.place).name}
         cx="{across(side, colony.place)}%"
         cy="50%"
-        r="{1.0 + F64(colony.ripeness) / 90.0}%"
+        r="{1.3 + F64(colony.ripeness) / 125.0}%"
       />
     }
   </g>

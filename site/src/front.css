@@ -1,4 +1,4 @@
-.frame { position: relative; justify-content: space-between; text-align: center }
+.frame { position: relative; text-align: center }
 
 h1 {
   margin: 0 0 2cqi;
@@ -91,7 +91,14 @@ h1 small {
   letter-spacing: 0.03em;
 }
 
-.progress { display: grid; place-content: center; min-height: 2.6em; font-style: italic; line-height: 1.25 }
+.progress {
+  display: grid;
+  flex: 1;
+  place-content: center;
+  min-height: 2.8em;
+  font-style: italic;
+  line-height: 1.25;
+}
 
 .controls {
   display: grid;
@@ -117,7 +124,13 @@ h1 small {
 .current input::-webkit-slider-runnable-track { background: none }
 .current input::-moz-range-track { background: none }
 .current input::-moz-range-progress { background: none }
-.current input::-webkit-slider-thumb { border-image: none; background: var(--sea); box-shadow: none }
+
+.current input::-webkit-slider-thumb {
+  border-image: none;
+  background: var(--sea);
+  box-shadow: none;
+}
+
 .current input::-moz-range-thumb { border-image: none; background: var(--sea); box-shadow: none }
 
 [role="alert"] { margin-top: 0.5rem; color: var(--red) }
