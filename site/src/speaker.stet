@@ -47,7 +47,7 @@ fn fade_to(level: F64) {
 }
 
 fn new_mixer(context: AudioContext) -> Mixer {
-  input = GainNode(context)
+  input = GainNode(context, gain: 1.7)
   echo = ConvolverNode(context, buffer: cavern(context))
   echo_level = GainNode(context, gain: 0.3)
   limiter = DynamicsCompressorNode(context, threshold: -9, knee: 8, ratio: 12)
@@ -82,7 +82,11 @@ fn cavern(context: AudioContext) -> AudioBuffer {
 fn schedule(tone: Tone, seconds_from_now: F64) {
   if @mixer is some(mixer) {
     // A suspended context's clock stands still, so tones would pile up and then sound all at once.
-    if mixer.context.state != :running { return }
+    if mixer.context.state != :running {
+      wake()
+      return
+    }
+
     panner = StereoPannerNode(mixer.context, pan: tone.pan())
     panner.connect(mixer.input)
     begins = mixer.context.current_time + seconds_from_now
