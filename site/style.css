@@ -82,5 +82,3 @@ button:where(:enabled:hover:not(.primary, .danger)) { background-color: var(--sh
 button { font-weight: 700 }
 
 dialog { background: var(--paper) }
-
-.scene { display: block; width: 100%; background: var(--sea) }

@@ -9,6 +9,8 @@ import ./seabed
 import ./tufts { Tuft }
 import ./water { Stream }
 
+const view_box = "-440 0 880 640"
+
 pub view Scene() {
   live posed = Pose(player.motion, player.part)
   live into_harvest: F64? = if player.motion is :combing(beat) {
@@ -17,15 +19,15 @@ pub view Scene() {
     none
   }
 
+  // What stays still is in a layer of its own, so that it isn't painted again for every frame.
+  <svg class="scene" viewBox={view_box} aria-hidden="true"><seabed.Backdrop/><seabed.Mound/></svg>
   <svg
-    class="scene"
-    viewBox="-440 0 880 640"
+    class="scene moving"
+    viewBox={view_box}
     role="img"
     aria-label="A pale crab over a seep, with {player.heard.low.colonies.size} notes on its low arm and {player.heard.high.colonies.size} on its high arm"
   >
-    <seabed.Backdrop/>
     <seabed.TubeWorms time={player.time} drift={player.drift}/>
-    <seabed.Mound/>
     // The crab sits on the seep to eat, which shuts the water off.
     <g opacity={1.0 - ease(@posed.settled, 0.0, 0.15)}>
       for side in Side.all {

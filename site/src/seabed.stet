@@ -57,7 +57,7 @@ pub view Mound() {
 pub view TubeWorms(time: F64, drift: F64) {
   for worm in 0..12 {
     side = if worm % 2 == 0 { -1.0 } else { 1.0 }
-    foot = at(side * (424.0 - 9.0 * F64(worm)), 566.0)
+    foot = at(side * (424.0 - 9.0 * F64(worm)), 556.0 + 10.0 * scatter(worm, 11))
     lean = side * (3.0 - 1.6 * F64(worm)) + 4.0 * drift + 2.5 * (time * 0.2 + F64(worm)).sin()
     <g transform="translate({foot.svg()}) rotate({lean.to_fixed(1)})">
       <TubeWorm height={126.0 - 7.0 * F64(worm) + 44.0 * scatter(worm, 6)}/>
@@ -67,6 +67,6 @@ pub view TubeWorms(time: F64, drift: F64) {
 
 view TubeWorm(height: F64) {
   <path class="plume" d="M-4 {-height}c-8-12-5-27 5-33c8 9 10 22 3 33Z"/>
-  <path class="tube" d="M-5 0Q-11 {-height / 2.0} -6 {-height}H6Q0 {-height / 2.0} 5 0Z"/>
+  <path class="tube" d="M-5 0Q-11 {-height / 2.0} -6 {-height}H6Q0 {-height / 2.0} 5 0Q0 4-5 0Z"/>
   <path class="tube-rings" d="M0 0Q-5.5 {-height / 2.0} 0 {-height}"/>
 }
