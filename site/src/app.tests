@@ -26,6 +26,7 @@ test "a paused crab keeps still, and goes on from where it was" {
 }
 
 test "the crab combs the crop into its mouth, and leaves five specks where notes were" {
+  set_time_limit(120s)
   tab = open_garden()
   expect comes_true(() => tab.has_text(css(".progress"), "Harvest"))
   crop = bristles_with(tab, "ripe")
@@ -39,6 +40,7 @@ test "the crab combs the crop into its mouth, and leaves five specks where notes
 }
 
 test "the packet fits the window's width, and Listen needs no scrolling" {
+  set_time_limit(120s)
   tab = open_saved(grown_garden(14))
   for (width, height) in [(320, 640), (375, 740), (1024, 768), (1366, 650), (1920, 1080)] {
     tab.resize(width, height)

@@ -59,6 +59,11 @@ pub fn Arm.has(self, place: Place) -> Bool { @colonies.any(colony => colony.plac
 pub fn Arm.is_ripe(self) -> Bool { @colonies.all(colony => colony.ripeness >= ripe) }
 
 pub fn Arm.ripeness(self, place: Place) -> Ripeness {
+  claim (result > 0) == @has(place)
+  claim every colony in @colonies {
+    if colony.place == place { result == colony.ripeness }
+  }
+
   @colonies.first_where(colony => colony.place == place)?.ripeness else 0
 }
 

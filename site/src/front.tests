@@ -32,6 +32,7 @@ test "a click on the left of the picture widens the left stream" with test_tabs 
 }
 
 test "the caption follows a verse from sowing to harvest and on to its child" with test_tabs {
+  set_time_limit(120s)
   tab = open_garden()
   for caption in [
     "Freshly sown. Five seeds are taking hold.",

@@ -79,9 +79,15 @@ pub fn Garden.resume(take harvests: List<Verse>) -> Garden? {
 
 // Moves on by one beat.
 pub fn Garden.advance(edit self, current: Current, luck: Size) {
+  // Time never stands still, and swaying ends only in a harvest.
+  claim match old @motion {
+    :swaying(beat) => @motion == :swaying(beat + 1) or @motion == :combing(0)
+    :combing(beat) => @motion == :combing(beat + 1) or @motion == :swaying(0)
+  }
+
   // Only a harvest changes the record, and what it records is the verse that was growing.
   claim if @motion == :combing(0) {
-    @harvests.last() == old @verse
+    @harvests.last() == old @verse and @verse == old @verse.next()
   } else {
     @harvests == old @harvests
   }

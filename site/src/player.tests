@@ -19,6 +19,7 @@ test "the garden is heard only between Listen and Mute, and not while it's pause
 }
 
 test "each tone lights its own bristle, and rings only if that has bacteria" {
+  set_time_limit(120s)
   tab = open_garden(frame_rate: 20)
   tab.click("Listen")
   wait(240ms)

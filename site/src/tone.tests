@@ -1,3 +1,6 @@
+import random
+import ./garden { Garden }
+
 const elbow = Bristle { side: :high, place: 0 }
 
 // In this verse, both elbows have a seed.
@@ -26,4 +29,26 @@ test "the favored arm is louder, and the other quieter" {
 
 test "the comb is softer than the weakest stream" {
   expect level_at_elbow(:high, :combing(9), 0) < level_at_elbow(:high, :swaying(1), -2)
+}
+
+test "an hour has no silence of three seconds, and never more than twelve notes ringing" {
+  set_time_limit(120s)
+  current: Current = each(-2, 0, 2)
+  longest_ringing = Instrument { voice: :glass }
+  var rng = random.new(current), growing = Garden(7)
+  var last_sound = 0.0, endings = List<F64>()
+  for beat in 0..13_334 {
+    growing.advance(current, rng.below(1_000_000))
+    heard = longest_ringing.tones(growing.motion, growing.heard(), current)
+    for played in heard.sorted_by(it => it.delay) {
+      now = (F64(beat) + played.delay) * 0.27
+      expect now - last_sound < 3.0
+      last_sound = now
+
+      // Halfway through its decay, a note has fallen by 30 decibels.
+      endings.retain(ending => ending > now)
+      endings.push(now + played.partials[0].decay / 2.0)
+      expect endings.size <= 12
+    }
+  }
 }

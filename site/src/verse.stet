@@ -58,6 +58,7 @@ pub fn Verse.spread(edit self, current: Current, luck: Size) {
 pub fn Verse.next(self) -> Verse {
   require @is_ready()
   claim result.descends_from(self) and result.sprout_count() == 0
+  claim result.low == @low.combed() and result.high == @high.combed()
 
   Verse { number: @number + 1, low: @low.combed(), high: @high.combed() }
 }
