@@ -19,6 +19,9 @@ test "the favored arm grows more notes" with test_tabs {
   wait(25s)
   expect (tab.count(css(".tuft.low .cluster")), tab.count(css(".tuft.high .cluster")))
     == (low, high)
+  expect tab.name_of(css(".scene.moving"))
+    == "A pale crab over a seep, with {low} notes on its low arm and {high} on its high arm"
+  expect tab.name_of(css("li > svg")) == "{low} low notes and {high} high"
 }
 
 test "a click on the left of the picture widens the left stream" with test_tabs {

@@ -101,3 +101,28 @@ test "an encore can be changed, stopped or dug up" {
   tab.click("Dig it up")
   expect tab.is_visible("Freshly sown. Five seeds are taking hold.")
 }
+
+test "a nudge is heard on the very next beat" {
+  tab = open_garden()
+  tab.click("Listen")
+  tab.click("Favor the high arm")
+  wait(300ms)
+
+  // A tone's last partial is its tick, which is the same however ripe the bristle is.
+  ticks = tones_played().map(it => it.partials[it.partials.size - 1].level)
+  expect (ticks[1] / ticks[0]).is_near(1.18 / 0.82, 0.001)
+}
+
+test "the first two bristles are drawn in their streams as they sound" {
+  tab = open_garden(frame_rate: 100)
+  wait(405ms)
+  for (tuft, stream_x) in [(".low[data-place='12']", -188.0), (".high[data-place='0']", 188.0)] {
+    transform = tab.attribute(css(tuft), "transform") else panic("it isn't placed")
+    x = transform.cut(' ').0.replace("translate(", "").to_float() else panic("it has no x")
+    expect x.is_near(stream_x, 1.0)
+  }
+
+  // The root is 88 above the body, which is at 404.3, and the crab's tilt lowers it by 10.6.
+  expect tab.attribute(css(".high[data-place='0']"), "transform")
+    == "translate(188.0 326.9) rotate(0.0)"
+}
