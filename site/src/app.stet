@@ -1,5 +1,6 @@
 // A seed packet, with the garden on its front and the planting calendar on its back.
 import widgets/dialog
+import widgets/tooltips
 import ./back { Back }
 import ./front { Front }
 import ./player
@@ -14,5 +15,6 @@ view Page() {
     <Front/>
     <Back/>
     <dialog.ConfirmDialog/>
+    <tooltips.Tooltips/>
   </main>
 }

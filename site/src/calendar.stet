@@ -92,7 +92,7 @@ view EncoreButton(harvest: Verse) {
     class="encore"
     class.requested={is_requested}
     aria-label={label}
-    title={label}
+    data-tip={label}
     on.click={player.toggle_encore(harvest)}
   >
     <Icon name={if is_requested { icons.square } else { icons.play }}/>

@@ -5,5 +5,5 @@
 .glow { fill: #fffbe3 }
 .ripple { fill: none; stroke: var(--crop); stroke-width: 2.5 }
 
-.cluster { fill: var(--unripe); stroke: var(--ink); stroke-width: 1.1 }
-.cluster.ripe { fill: var(--crop) }
+.cluster { fill: #c4ec7e; stroke: #4a7328; stroke-width: 1.1 }
+.cluster.ripe { fill: var(--crop); stroke: var(--ink) }

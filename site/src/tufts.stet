@@ -79,7 +79,7 @@ pub view Cluster(ripeness: Ripeness) {
   <g class="cluster" class.ripe={ripeness >= arm.ripe}>
     for bead in reverse 0..=ripeness / 10 {
       center = at(3.5 * F64(bead).sqrt(), 0.0).turned(golden_angle * F64(bead))
-      <circle cx={center.x} cy={center.y} r={3.8 + F64(ripeness) / 60.0}/>
+      <circle cx={center.x} cy={center.y} r={5.4}/>
     }
   </g>
 }
