@@ -33,6 +33,11 @@ pub fn Verse.sprout_count(self) -> Int { @low.sprout_count() + @high.sprout_coun
 
 // Whether there's something new on each arm, and every note has ripened enough to be heard.
 pub fn Verse.is_ready(self) -> Bool {
+  claim result == every side: Side {
+    @arm(side).colonies.size > @arm(side).seed_count
+      and every note in @arm(side).colonies { note.ripeness >= arm.ripe }
+  }
+
   @low.sprout_count() >= 1 and @high.sprout_count() >= 1 and @low.is_ripe() and @high.is_ripe()
 }
 
