@@ -29,6 +29,7 @@ pub Instrument is Json
 // All that's heard on one beat.
 pub fn Instrument.tones(self, motion: Motion, verse: Verse, current: Current) -> List<Tone> {
   claim result.map(it => it.bristle) == rhythm.touches(motion).map(it => it.bristle)
+  claim every i, touch in rhythm.touches(motion) { identical(result[i].delay, touch.delay) }
 
   rhythm.touches(motion).map(touch => {
     bristle = touch.bristle
@@ -81,6 +82,8 @@ fn Instrument.partials(self, bristle: Bristle, ripeness: Ripeness, strength: F64
 
 // From -1 on the left to 1 on the right, as in the picture.
 pub fn Tone.pan(self) -> F64 {
+  claim if @bristle.side == :low { -1.0 <= result <= -0.1 } else { 0.1 <= result <= 1.0 }
+
   width = 0.2 + 0.025 * F64(@bristle.place)
   if @bristle.side == :low { -width } else { width }
 }

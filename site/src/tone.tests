@@ -1,5 +1,6 @@
 import random
 import ./garden { Garden }
+import ./pose { Pose }
 
 const elbow = Bristle { side: :high, place: 0 }
 
@@ -29,6 +30,12 @@ test "the favored arm is louder, and the other quieter" {
 
 test "the comb is softer than the weakest stream" {
   expect level_at_elbow(:high, :combing(9), 0) < level_at_elbow(:high, :swaying(1), -2)
+}
+
+test "the further right a bristle is drawn, the further right it's heard" {
+  posed = Pose(:swaying(each(0..32)), 0.5)
+  by_ear = bristles.all.sorted_by(bristle => Tone { bristle, delay: 0.5, partials: [] }.pan())
+  expect by_ear == bristles.all.sorted_by(bristle => posed.root(bristle).x)
 }
 
 test "an hour has no silence of three seconds, and never more than twelve notes ringing" {
