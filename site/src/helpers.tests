@@ -24,10 +24,13 @@ pub fn open_garden(frame_rate: Int = 1) -> BrowserTab {
   tab
 }
 
+// The CSS selector of a bristle in the picture.
+pub fn tuft(bristle: Bristle) -> Text { ".tuft.{bristle.side.name}[data-place='{bristle.place}']" }
+
 // The bristles in the picture that have something of this class on them.
 pub fn bristles_with(tab: BrowserTab, class: Str) -> List<Bristle> {
   bristles.all.filter(
-    it => tab.count(css(".tuft.{it.side.name}[data-place='{it.place}'] .{class}")) > 0
+    it => tab.count(css("{tuft(it)} .{class}")) > 0
   )
 }
 

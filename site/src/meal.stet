@@ -19,7 +19,7 @@ pub view Comb(pose: Pose, side: Side, beats: F64) {
   joint = base.toward(head, 0.5) + at(outward(side) * 8.0, 26.0) * reach
   stalk = "M{base.svg()}Q{joint.svg()} {head.svg()}"
 
-  <g class="comb">
+  <g class="comb {side.name}">
     <path class="outline" d={stalk}/>
     <path class="bone" d={stalk}/>
     <g transform="translate({head.svg()}) rotate({outward(side) * 10.0}) scale({reach})">

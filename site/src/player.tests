@@ -1,7 +1,40 @@
-import test_tabs { css, open_blank_tab, wait }
-import ./helpers { FakeSpeaker, bristles_with, grown_garden, open_garden, open_saved, tones_played }
+import test_tabs { BrowserTab, css, open_blank_tab, wait }
+import ./bristles { Bristle }
+import ./helpers {
+  FakeSpeaker, bristles_with, grown_garden, open_garden, open_saved, tones_played, comes_true, tuft,
+}
+import ./point { Point }
 
 with test_tabs, Speaker = FakeSpeaker {}
+
+fn position(tab: BrowserTab, selector: Str) -> Point {
+  transform = tab.attribute(css(selector), "transform") else panic("it isn't placed")
+  numbers =
+    transform.cut(')').0.replace("translate(", "").words().list().filter_map(it => it.to_float())
+  point.at(numbers[0], numbers[1])
+}
+
+// From the start of a beat, lets this many go by, and stops to `look` just as each tone sounds.
+// Returns those moments, in seconds.
+fn follow_tones(beats: Int, look: fn(Bristle)) -> List<F64> {
+  var moments = List<F64>()
+  var waited = 0s
+  for beat in 1..=beats {
+    before = Speaker.play.calls.size
+    wait(beat_length * beat - waited)
+    waited = beat_length * beat
+    for call in Speaker.play.calls[before..].sorted_by(it => it.args.seconds_from_now) {
+      delay = Duration.from_float_seconds(call.args.seconds_from_now) else panic("it's never due")
+      due = beat_length * beat + delay
+      wait(due - waited)
+      waited = due
+      look(call.args.tone.bristle)
+      moments.push(due.float_seconds())
+    }
+  }
+
+  moments
+}
 
 test "the garden is heard only between Listen and Mute, and not while it's paused" {
   tab = open_garden()
@@ -125,4 +158,38 @@ test "the first two bristles are drawn in their streams as they sound" {
   // The root is 88 above the body, which is at 404.3, and the crab's tilt lowers it by 10.6.
   expect tab.attribute(css(".high[data-place='0']"), "transform")
     == "translate(188.0 326.9) rotate(0.0)"
+}
+
+test "through a whole sway, each bristle is drawn in its own stream as it sounds" {
+  set_time_limit(120s)
+  tab = open_garden(frame_rate: 30)
+  tab.click("Listen")
+  moments = follow_tones(32, bristle => {
+    // Bristles are 12 apart, and move by less than 2 in a frame.
+    stream_x = if bristle.side == :low { -188.0 } else { 188.0 }
+    expect position(tab, tuft(bristle)).x.is_near(stream_x, 2.0)
+  })
+
+  expect moments.size == 2 * 26
+}
+
+test "the comb's run is heard a note at a time, each as the comb is drawn on its bristle" {
+  set_time_limit(120s)
+  tab = open_garden()
+  expect comes_true(() => tab.has_text(css(".progress"), "Harvest"))
+  crop = bristles_with(tab, "ripe")
+  tab.click("Listen")
+  tab.set_frame_rate(60)
+  moments = follow_tones(15, bristle => {
+    // Roots are 17 apart, and the comb moves by a little over 3 in a frame.
+    comb = position(tab, ".comb.{bristle.side.name} > g")
+    expect (comb - position(tab, tuft(bristle))).length() < 4.0
+  })
+
+  expect moments.size == 26
+  for i in 1..26 { expect (moments[i] - moments[i - 1]).is_near(0.09, 0.002) }
+
+  // What's heard is the ripe crop, and not the specks that it leaves.
+  humming = tones_played().filter(it => it.partials[0].decay > 2.0).map(it => it.bristle)
+  expect crop.size == 9 and Set.of(humming) == Set.of(crop)
 }
