@@ -193,3 +193,37 @@ test "the comb's run is heard a note at a time, each as the comb is drawn on its
   humming = tones_played().filter(it => it.partials[0].decay > 2.0).map(it => it.bristle)
   expect crop.size == 9 and Set.of(humming) == Set.of(crop)
 }
+
+test "the same specks grow into another tune on each visit" {
+  set_time_limit(120s)
+  tab = open_saved(grown_garden(3))
+  specks = bristles_with(tab, "cluster")
+  var tunes = Set<List<Bristle>>()
+  for _ in 0..3 {
+    expect bristles_with(tab, "cluster") == specks
+    wait(beat_length * garden.spreading_ends)
+    tunes.add(bristles_with(tab, "cluster"))
+    tab.reload()
+    tab.set_frame_rate(1)
+  }
+
+  expect tunes.size == 3
+}
+
+test "a first visit and a new packet don't always bring the same seeds" {
+  is_new_packet = each(false, true)
+  tab = open_garden()
+  var sowings = Set<List<Bristle>>()
+  for _ in 0..4 {
+    if is_new_packet {
+      tab.click("New packet")
+      tab.click("Dig it up")
+    } else {
+      tab.reload()
+    }
+
+    sowings.add(bristles_with(tab, "cluster"))
+  }
+
+  expect sowings.size >= 3
+}
