@@ -1,0 +1,148 @@
+// Plays a verse on the page, and checks the samples that reach the speakers. Times are in seconds.
+const { sampleRate, wait, interrupt, recording } = window.rig;
+const beat = 0.27;
+const silence = 0.0001;
+
+async function click(label) {
+  [...document.querySelectorAll("button")].find(it => it.textContent.trim() === label).click();
+  await wait(0);
+}
+
+const range = (from, to) => Array.from({ length: to - from }, (_, i) => from + i);
+const between = (samples, from, to) => samples.subarray(from * sampleRate, to * sampleRate);
+const peak = samples => samples.reduce((most, it) => Math.max(most, Math.abs(it)), 0);
+
+// How loud one frequency is.
+function level(samples, frequency) {
+  let [x, y] = [0, 0];
+  for (const [i, sample] of samples.entries()) {
+    const tapered = sample * Math.sin((Math.PI * i) / samples.length) ** 2;
+    const angle = (2 * Math.PI * frequency * i) / sampleRate;
+    x += tapered * Math.cos(angle);
+    y += tapered * Math.sin(angle);
+  }
+  return (4 * Math.hypot(x, y)) / samples.length;
+}
+
+// In the Meadow tuning.
+function pitchOf(side, place) {
+  const step = (side === "low" ? 3 : 11) + Math.floor(place / 2) + 2 * (place % 2);
+  return 73.416 * 2 ** Math.floor(step / 5) * [1, 9 / 8, 5 / 4, 3 / 2, 5 / 3][step % 5];
+}
+
+// Whether this place on the high arm is struck at this time, going by the tick that starts its note.
+// The low arm's ticks are too near the pitch of ringing notes to be picked out.
+function isStruck(samples, place, time) {
+  const tick = from => level(between(samples, from, from + 0.02), 6 * pitchOf("high", place));
+  return tick(time) > 0.002 && tick(time) > 3 * tick(time - 0.02);
+}
+
+// The seeds in the picture, each with its pitch and the time when it first meets the water.
+function seedsDrawn() {
+  return [...document.querySelectorAll(".tuft:has(.cluster)")].map(tuft => {
+    const side = tuft.classList.contains("low") ? "low" : "high";
+    const place = Number(tuft.dataset.place);
+    const turn = side === "low" ? 12 - place : place;
+    return { side, pitch: pitchOf(side, place), time: (turn + 1.5) * beat };
+  });
+}
+
+const results = [];
+
+function check(title, body) {
+  const failures = [];
+  body((holds, otherwise) => holds || failures.push(otherwise));
+  results.push({ title, failure: failures.join("; ") });
+}
+
+async function listenToAVerse() {
+  const seeds = seedsDrawn();
+  await click("Listen");
+  let harvest = 0;
+  while (!document.querySelector(".progress").textContent.startsWith("Harvest") && harvest < 52) {
+    await wait(beat);
+    harvest += beat;
+  }
+
+  await wait(22 * beat);
+  const muted = harvest + 22 * beat + 1;
+  await wait(1);
+  await click("Mute");
+  await wait(1);
+  await click("Listen");
+  await wait(1);
+  const interrupted = muted + 2;
+  await interrupt(20);
+  await wait(3);
+
+  const { left, right } = await recording();
+  const both = left.map((it, i) => it + right[i]);
+
+  check("both speakers sound all through a verse and its harvest, and neither clips", expect => {
+    for (const samples of [left, right]) {
+      expect(0.2 < peak(samples) && peak(samples) < 1, `the peak is ${peak(samples)}`);
+      for (const time of range(0, Math.floor(muted) - 2)) {
+        expect(peak(between(samples, time, time + 2)) > 0.01, `it's silent at ${time}`);
+      }
+    }
+  });
+
+  check("the high arm is played to the claw and back, in the middle of each beat", expect => {
+    for (const place of range(0, 13)) {
+      expect(isStruck(both, place, (1.5 + place) * beat), `${place} is missed going out`);
+      expect(isStruck(both, place, (29.5 - place) * beat), `${place} is missed coming back`);
+    }
+  });
+
+  check("each seed is heard at its own pitch, on the side where it's drawn", expect => {
+    expect(seeds.length === 5, `there are ${seeds.length} seeds`);
+    for (const { side, pitch, time } of seeds) {
+      const heard = samples => level(between(samples, time, time + 0.2), pitch);
+      const [near, far] = (side === "low" ? [left, right] : [right, left]).map(heard);
+      expect(near > 0.08 && near > far, `${pitch} Hz is ${near} on its side, and ${far} opposite`);
+    }
+  });
+
+  check("the comb runs down the high arm at three notes to a beat", expect => {
+    for (const turn of range(0, 13)) {
+      expect(isStruck(both, 12 - turn, harvest + (5.3 + turn / 3) * beat), `${12 - turn} is missed`);
+    }
+  });
+
+  check("Mute silences even the echo, and Listen brings the sound back", expect => {
+    expect(peak(between(both, muted + 0.4, muted + 1)) < silence, "it isn't silenced");
+    expect(peak(between(both, muted + 1, muted + 2)) > 0.01, "it stays silent");
+  });
+
+  check("the sound comes back after an interruption, without the notes that it missed", expect => {
+    const loudest = peak(between(both, 0, interrupted));
+    const after = peak(between(both, interrupted, interrupted + 1));
+    expect(after < loudest, `it bursts out at ${after}, over ${loudest}`);
+    expect(peak(between(both, interrupted + 1, interrupted + 3)) > 0.1, "it stays silent");
+  });
+}
+
+async function leaveForAnHour() {
+  await click("Mute");
+  await wait(3600);
+  const { harvests } = JSON.parse(localStorage.getItem("garden"));
+  const places = arm => arm.colonies.map(colony => colony.place).sort();
+  const tunes = new Set(harvests.map(verse => `${places(verse.low)} and ${places(verse.high)}`));
+
+  check("an hour on the page brings 60 tunes or more, and nine in ten are different", expect => {
+    expect(harvests.length >= 60, `there are ${harvests.length} harvests`);
+    expect(tunes.size >= 0.9 * harvests.length, `${tunes.size} of ${harvests.length} differ`);
+  });
+}
+
+try {
+  // Nothing here needs the picture to be painted, which is slow.
+  document.body.style.display = "none";
+  await wait(0);
+  await listenToAVerse();
+  await leaveForAnHour();
+} catch (error) {
+  results.push({ title: "the checks run to their end", failure: error.stack });
+}
+
+await fetch("/report", { method: "POST", body: JSON.stringify(results) });

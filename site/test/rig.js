@@ -1,0 +1,82 @@
+// Runs before the page. It gives the page a clock that moves only when a check waits, luck that's
+// the same on every run, and an AudioContext that records. So a slow machine hears the same sound.
+window.rig = (() => {
+  const sampleRate = 24_000;
+  const longestRecording = 60;
+
+  let now = 0;
+  let lastTimer = 0;
+  const timers = new Map();
+  performance.now = () => now;
+  window.setTimeout = (run, delay = 0) => {
+    timers.set(++lastTimer, { run, due: now + delay });
+    return lastTimer;
+  };
+  window.clearTimeout = id => timers.delete(id);
+
+  // There are no frames, as in a hidden tab.
+  window.requestAnimationFrame = () => 0;
+
+  let luck = 1;
+  crypto.getRandomValues = array => {
+    const bytes = new Uint8Array(array.buffer, array.byteOffset, array.byteLength);
+    for (const i of bytes.keys()) bytes[i] = (luck = (luck * 48_271) % 2_147_483_647) >> 8;
+    return array;
+  };
+
+  // Its clock stands still while it's suspended, and it can't be resumed during an interruption.
+  let recorder = null;
+  let isInterrupted = false;
+  window.AudioContext = class extends OfflineAudioContext {
+    state = "suspended";
+    currentTime = 0;
+
+    constructor() {
+      super(2, longestRecording * sampleRate, sampleRate);
+      recorder = this;
+    }
+
+    async resume() {
+      if (!isInterrupted) this.state = "running";
+    }
+  };
+
+  // Lets the page finish whatever it has begun.
+  const channel = new MessageChannel();
+  function settle() {
+    channel.port2.postMessage(null);
+    return new Promise(resolve => (channel.port1.onmessage = resolve));
+  }
+
+  function moveTo(time) {
+    if (recorder?.state === "running") recorder.currentTime += (time - now) / 1000;
+    now = time;
+  }
+
+  async function wait(seconds) {
+    const end = now + Math.round(seconds * 1000);
+    for (;;) {
+      await settle();
+      const [id, timer] = [...timers].sort(([, a], [, b]) => a.due - b.due)[0] ?? [];
+      if (!timer || timer.due > end) return moveTo(end);
+      timers.delete(id);
+      moveTo(timer.due);
+      timer.run();
+    }
+  }
+
+  async function interrupt(seconds) {
+    recorder.state = "suspended";
+    isInterrupted = true;
+    await wait(seconds);
+    isInterrupted = false;
+  }
+
+  // All that has reached the speakers since the sound was first switched on.
+  async function recording() {
+    const sound = await recorder.startRendering();
+    return { left: sound.getChannelData(0), right: sound.getChannelData(1) };
+  }
+
+  return { sampleRate, wait, interrupt, recording };
+})();
