@@ -92,6 +92,12 @@ pub fn Garden.advance(edit self, current: Current, luck: Size) {
     @harvests == old @harvests
   }
 
+  // Each arm is fed by its own stream, which the current strengthens or weakens.
+  claim if @motion is :swaying(beat) {
+    is_fed(old @verse.low, @verse.low, rhythm.place_in_water(:low, beat), -current)
+      and is_fed(old @verse.high, @verse.high, rhythm.place_in_water(:high, beat), current)
+  }
+
   match @motion {
     :combing(beat) if beat + 1 < rhythm.harvest_beats => @motion = :combing(beat + 1)
     :combing(_) => @motion = :swaying(0)
@@ -100,6 +106,21 @@ pub fn Garden.advance(edit self, current: Current, luck: Size) {
       grow(edit @verse, beat + 1, current, luck)
       @motion = :swaying(beat + 1)
     }
+  }
+}
+
+// Every note keeps its place, and only the one in the water ripens. Until it's full, that gains 16
+// to 20 in a still current, and 3 more for each step that the current takes toward its arm.
+spec fn is_fed(before: Arm, after: Arm, in_water: Place?, steps_toward: Int) -> Bool {
+  after.colonies.size >= before.colonies.size and every i, was in before.colonies {
+    now = after.colonies[i]
+    least = was.ripeness + 16 + 3 * steps_toward
+    now.place == was.place
+      and if in_water == was.place {
+        min(least, arm.full) <= now.ripeness <= least + 4
+      } else {
+        now.ripeness == was.ripeness
+      }
   }
 }
 

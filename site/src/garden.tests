@@ -48,3 +48,13 @@ test "the oldest harvests are forgotten" {
   while garden.verse.number < 124 { garden.advance(0, 7) }
   expect garden.harvests.size == 120 and garden.harvests[0].number == 4
 }
+
+test "a stroke ripens each seed on the favored arm more than any on the other" (luck: Size) {
+  current: Current = each(-2, -1, 1, 2)
+  var rng = random.new(luck), garden = Garden(luck)
+  for _ in 0..stroke { garden.advance(current, rng.below(1_000_000)) }
+  (favored, other) = if current < 0 { (Side.low, Side.high) } else { (Side.high, Side.low) }
+  for ahead in garden.verse.arm(favored).colonies {
+    expect garden.verse.arm(other).colonies.all(behind => behind.ripeness < ahead.ripeness)
+  }
+}
