@@ -145,4 +145,5 @@ try {
   results.push({ title: "the checks run to their end", failure: error.stack });
 }
 
-await fetch("/report", { method: "POST", body: JSON.stringify(results) });
+// The page's content policy may not allow a request, so listen.mjs reads this from Chromium's log.
+console.log(`results: ${encodeURIComponent(JSON.stringify(results))}`);

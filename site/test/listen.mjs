@@ -1,13 +1,13 @@
 #!/usr/bin/env node
 // Listens to the built site in Chromium, which is the only test of the Web Audio in speaker.stet.
-// It serves the site with rig.js put before it, and checks.js after it to post the results back.
+// It serves the site with rig.js put before it, and checks.js after it to log its results.
 import { spawn } from "node:child_process";
 import { once } from "node:events";
 import { mkdtemp, readFile, rm } from "node:fs/promises";
 import { createServer } from "node:http";
 import { tmpdir } from "node:os";
 import { extname, join } from "node:path";
-import { json } from "node:stream/consumers";
+import { createInterface } from "node:readline";
 
 const timeLimit = 300_000;
 const types = { ".html": "text/html", ".js": "text/javascript", ".css": "text/css" };
@@ -21,14 +21,8 @@ async function contents(path) {
     .replace("</head>", `<script type="module" src="/checks.js"></script></head>`);
 }
 
-const report = Promise.withResolvers();
 const server = createServer(async (request, response) => {
   const { pathname } = new URL(request.url, "http://localhost");
-  if (pathname === "/report") {
-    report.resolve(await json(request));
-    return response.end();
-  }
-
   const path = pathname === "/" ? "/index.html" : pathname;
   const body = await contents(path).catch(() => null);
   response.writeHead(body ? 200 : 404, { "content-type": types[extname(path)] ?? "text/plain" });
@@ -41,14 +35,21 @@ const browser = spawn(
   process.env.CHROME_PATH || "chromium",
   [
     "--headless",
+    "--enable-logging=stderr",
     "--disable-background-networking",
     `--user-data-dir=${profile}`,
     // Chromium can't have its own sandbox as root, and here it opens nothing but this site.
     ...(process.getuid?.() === 0 ? ["--no-sandbox"] : []),
     `http://127.0.0.1:${server.address().port}/`,
   ],
-  { stdio: "ignore", timeout: timeLimit },
+  { stdio: ["ignore", "ignore", "pipe"], timeout: timeLimit },
 );
+
+const report = Promise.withResolvers();
+createInterface(browser.stderr).on("line", line => {
+  const [, logged] = line.match(/results: ([^"\s]+)/) ?? [];
+  if (logged) report.resolve(JSON.parse(decodeURIComponent(logged)));
+});
 const closed = new Promise(resolve => browser.on("close", resolve));
 browser.on("error", report.reject);
 closed.then(() => report.reject(new Error("Chromium ended, or ran out of time, with no report")));
