@@ -29,9 +29,7 @@ pub fn tuft(bristle: Bristle) -> Text { ".tuft.{bristle.side.name}[data-place='{
 
 // The bristles in the picture that have something of this class on them.
 pub fn bristles_with(tab: BrowserTab, class: Str) -> List<Bristle> {
-  bristles.all.filter(
-    it => tab.count(css("{tuft(it)} .{class}")) > 0
-  )
+  bristles.all.filter(it => tab.count(css("{tuft(it)} .{class}")) > 0)
 }
 
 // A garden that has just made this many harvests.

@@ -97,9 +97,12 @@ async function listenToAVerse() {
   check("each seed is heard at its own pitch, on the side where it's drawn", expect => {
     expect(seeds.length === 5, `there are ${seeds.length} seeds`);
     for (const { side, pitch, time } of seeds) {
-      const heard = samples => level(between(samples, time, time + 0.2), pitch);
-      const [near, far] = (side === "low" ? [left, right] : [right, left]).map(heard);
-      expect(near > 0.08 && near > far, `${pitch} Hz is ${near} on its side, and ${far} opposite`);
+      expect(level(between(both, time, time + 0.2), pitch) > 0.12, `${pitch} Hz doesn't ring`);
+
+      // A side is told by a note's start, before the echo comes back from all around.
+      const start = samples => level(between(samples, time, time + 0.06), pitch);
+      const [near, far] = (side === "low" ? [left, right] : [right, left]).map(start);
+      expect(near > 1.1 * far, `${pitch} Hz is ${near} on its side, and ${far} opposite`);
     }
   });
 
