@@ -92,10 +92,19 @@ fn Arm.opening(self, place: Place) -> Colony? {
   Colony { place, source: parent.place, ripeness: speck }
 }
 
+// Whether the seeds have no neighbor left that a speck could settle on.
+pub spec fn Arm.is_crowded(self) -> Bool {
+  every place in bristles.places {
+    every i in 0..@seed_count {
+      if are_neighbors(@colonies[i].place, place) { place == @fallow or @has(place) }
+    }
+  }
+}
+
 // Spreads one speck from a seed to a bare neighbor, if there is one. The first always finds room.
 pub fn Arm.spread(edit self, luck: Size) {
   claim @seed_count == old @seed_count and @fallow == old @fallow
-  claim old @colonies.size <= @colonies.size <= old @colonies.size + 1
+  claim @colonies.size == old @colonies.size + (if (old self).is_crowded() { 0 } else { 1 })
   claim every i, before in old @colonies { @colonies[i] == before }
   claim @sprout_count() >= 1
 

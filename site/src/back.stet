@@ -59,7 +59,7 @@ view Directions() {
     <div>
       <dt>"To tend"</dt>
       <dd>
-        "Thrives on neglect. If you must help, nudge the current. The favored arm sings louder and bears more."
+        "Thrives on neglect. If you must help, nudge the current. The favored arm sings louder and ripens faster."
       </dd>
     </div>
     <div>

@@ -12,8 +12,9 @@ test "nudges move the current a step at a time, and stop at its ends" with test_
   expect tab.texts(css(".current p")) == ["Current Favors the low arm"]
 }
 
-test "the favored arm grows more notes" with test_tabs {
-  (current, low, high) = each(("-2", 5, 4), ("2", 3, 6))
+test "in the first verse, the favored arm grows more notes" with test_tabs {
+  set_time_limit(120s)
+  (current, low, high) = each(("-2", 5, 4), ("-1", 5, 4), ("1", 3, 6), ("2", 3, 6))
   tab = open_garden()
   tab.type("Current", current)
   wait(25s)

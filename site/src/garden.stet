@@ -98,6 +98,11 @@ pub fn Garden.advance(edit self, current: Current, luck: Size) {
       and is_fed(old @verse.high, @verse.high, rhythm.place_in_water(:high, beat), current)
   }
 
+  // If the current is held for a whole verse, each arm is harvested with its share of the sprouts.
+  claim if (old self).has_kept_pace(current) {
+    @has_kept_pace(current) and (if @motion == :combing(0) { (old @verse).has_its_shares(current) })
+  }
+
   match @motion {
     :combing(beat) if beat + 1 < rhythm.harvest_beats => @motion = :combing(beat + 1)
     :combing(_) => @motion = :swaying(0)
@@ -122,6 +127,17 @@ spec fn is_fed(before: Arm, after: Arm, in_water: Place?, steps_toward: Int) -> 
         now.ripeness == was.ripeness
       }
   }
+}
+
+// Whether the verse has the sprouts that it would if the current had been this all along.
+spec fn Garden.has_kept_pace(self, current: Current) -> Bool {
+  turns = if @motion is :swaying(beat) { max(beat + stroke - first_spread, 0) / stroke } else { 0 }
+  @verse.has_its_shares_up_to(current, turns)
+}
+
+pub proof fn a_verse_begins_on_pace(garden: Garden, current: Current) {
+  require garden.motion == :swaying(0)
+  claim garden.has_kept_pace(current)
 }
 
 // The crab waits until no more can sprout and all is ripe, and then it finishes the phrase.

@@ -1,4 +1,5 @@
 import random
+import ./almanac { Season }
 
 const beats_in_an_hour = 13_334
 
@@ -18,10 +19,10 @@ fn after_an_hour(seed: Size, currents: [Current]) -> Garden {
   garden
 }
 
-const weathers: List<List<Current>> = [[0], [-2], [2], [-2, 2, 1, -1, 0]]
+const weathers: List<List<Current>> = [[-2], [-1], [0], [1], [2], [-2, 2, 1, -1, 0]]
 
 test "an hour brings a steady supply of related tunes" {
-  harvests = after_an_hour(each(1, 2, 3), weathers[each(0..4)]).harvests
+  harvests = after_an_hour(each(1, 2, 3), weathers[each(0..weathers.size)]).harvests
   expect 60 <= harvests.size < harvests_kept
   tunes = harvests.map(notes_of)
   for i in 1..tunes.size {
@@ -57,4 +58,33 @@ test "a stroke ripens each seed on the favored arm more than any on the other" (
   for ahead in garden.verse.arm(favored).colonies {
     expect garden.verse.arm(other).colonies.all(behind => behind.ripeness < ahead.ripeness)
   }
+}
+
+// README.md's table of the notes on the low arm and the high, from a current of -2 to one of 2.
+table full_crops(season: Season) -> List<(Int, Int)> {
+  :spring or :autumn => [(5, 4), (5, 4), (4, 5), (3, 6), (3, 6)]
+  :summer            => [(6, 4), (5, 5), (4, 6), (4, 6), (3, 7)]
+  :winter            => [(4, 4), (4, 4), (3, 5), (3, 5), (3, 5)]
+}
+
+// How many bristles could have a note: the seeds' own and their neighbors, but for the fallow one.
+fn ground(grown: Arm) -> Int {
+  seeds = grown.colonies[..grown.seed_count]
+  bristles.places.count(
+    place => place != grown.fallow and seeds.any(seed => (seed.place - place).abs() <= 2)
+  )
+}
+
+test "every steady current bears the crop that README.md gives, in every season" {
+  current: Current = each(-2..=2)
+  var seasons_in_full = Set<Season>()
+  for harvest in after_an_hour(each(1, 2, 3), [current]).harvests {
+    season = almanac.season(harvest.number)
+    (low, high) = full_crops(season)[current + 2]
+    expect harvest.low.colonies.size == min(low, ground(harvest.low))
+    expect harvest.high.colonies.size == min(high, ground(harvest.high))
+    if harvest.note_count() == low + high { seasons_in_full.add(season) }
+  }
+
+  expect seasons_in_full.size == 4
 }

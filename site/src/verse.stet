@@ -59,6 +59,29 @@ pub fn Verse.spread(edit self, current: Current, luck: Size) {
   if @has_room(:high, current) { @high.spread(luck / 1000) }
 }
 
+// Whether each arm has just its share of the season's sprouts, or fewer for want of a free bristle.
+pub spec fn Verse.has_its_shares(self, current: Current) -> Bool {
+  @has_its_shares_up_to(current, most_notes)
+}
+
+pub spec fn Verse.has_its_shares_up_to(self, current: Current, at_most: Int) -> Bool {
+  room = almanac.season(@number).room
+  has_sprouted(@low, min(share(current, :low, room), at_most))
+    and has_sprouted(@high, min(share(current, :high, room), at_most))
+}
+
+spec fn has_sprouted(grown: Arm, due: Int) -> Bool {
+  grown.sprout_count() == due or (grown.sprout_count() < due and grown.is_crowded())
+}
+
+// The high arm has one seed more, so a larger share may only bring the low arm level with it.
+pub proof fn what_the_favored_arm_bears(harvest: Verse, current: Current) {
+  require harvest.is_ready() and harvest.has_its_shares(current)
+  spec lead = harvest.high.colonies.size - harvest.low.colonies.size
+  claim if current > 0 { lead > 0 or (lead == 0 and harvest.high.is_crowded()) }
+  claim if current < 0 { lead <= 0 or harvest.low.is_crowded() }
+}
+
 // The verse that the leftovers of this one begin.
 pub fn Verse.next(self) -> Verse {
   require @is_ready()
