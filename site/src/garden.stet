@@ -114,6 +114,13 @@ pub fn Garden.advance(edit self, current: Current, luck: Size) {
   }
 }
 
+// The garden a beat later, for claims, which can't call a function that edits.
+pub fn Garden.advanced(self, current: Current, luck: Size) -> Garden {
+  var later = self
+  later.advance(current, luck)
+  later
+}
+
 // Every note keeps its place, and only the one in the water ripens. Until it's full, that gains 16
 // to 20 in a still current, and 3 more for each step that the current takes toward its arm.
 spec fn is_fed(before: Arm, after: Arm, in_water: Place?, steps_toward: Int) -> Bool {

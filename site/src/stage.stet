@@ -12,8 +12,14 @@ type BeatsLeft = Int where 0 <= it < 2 * sway
 data Encore { verse: Verse, beats_left: BeatsLeft }
 
 pub type Stage { pub readonly garden: Garden, encore: Encore? = none }
+  // An encore that's asked for during a harvest starts where the next sway does.
+  claim if @garden.motion is :combing(_) { (@encore?.beats_left else 0) % sway == 0 }
 
-pub fn Stage.new(take growing: Garden) -> Stage { Stage { garden: growing } }
+pub fn Stage.new(take growing: Garden) -> Stage {
+  claim result.garden == growing and result.encore is none
+
+  Stage { garden: growing }
+}
 
 // The number of the old verse that's being played, or will be once the crab has eaten.
 pub fn Stage.requested(self) -> Int? {
@@ -22,6 +28,9 @@ pub fn Stage.requested(self) -> Int? {
 }
 
 pub fn Stage.motion(self) -> Motion {
+  claim if @encore is none or @garden.motion is :combing(_) { result == @garden.motion }
+  claim (result is :swaying(_)) == (@garden.motion is :swaying(_))
+
   if @encore is some(encore) and @garden.motion is :swaying(beat) {
     return :swaying(beat + 2 * sway - encore.beats_left)
   }
@@ -29,14 +38,25 @@ pub fn Stage.motion(self) -> Motion {
   @garden.motion
 }
 
+// A harvest comes between the last beat of one sway and the first of the next.
+spec fn Stage.place_in_sway(self) -> Int {
+  if @motion() is :swaying(beat) { beat % sway } else { sway - 1 }
+}
+
 pub fn Stage.heard(self) -> Verse {
+  claim match @garden.motion {
+    :combing(_) => @garden.harvests.last() == result
+    :swaying(_) => result == (@encore?.verse else @garden.verse)
+  }
+
   if @encore is some(encore) and @garden.motion is :swaying(_) { return encore.verse }
   @garden.heard()
 }
 
 // Plays this verse for at least a whole sway.
 pub fn Stage.request(edit self, take wanted: Verse) {
-  claim @garden == old @garden
+  claim @garden == old @garden and @place_in_sway() == old @place_in_sway()
+  claim @encore is some(encore) and encore.verse == wanted and encore.beats_left >= sway
 
   @encore = Encore { verse: wanted, beats_left: @beats_to_come_round() + sway }
 }
@@ -44,13 +64,39 @@ pub fn Stage.request(edit self, take wanted: Verse) {
 // Goes back to the growing verse, which is fed again once the crab has come round.
 pub fn Stage.end_encore(edit self) {
   claim @garden == old @garden and @requested() is none
+  claim @heard() == @garden.heard() and @place_in_sway() == old @place_in_sway()
+  claim (@encore?.beats_left else 0) < sway
 
   @encore = Encore { verse: @garden.verse, beats_left: @beats_to_come_round() }
 }
 
 fn Stage.beats_to_come_round(self) -> Int { (@encore?.beats_left else 0) % sway }
 
+// How many beats it will be until there's no encore, counting any harvest that it has to wait for.
+spec fn Stage.beats_of_encore(self) -> Int {
+  claim 0 <= result <= 86 and (result == 0) == (@encore is none)
+
+  encore = @encore else return 0
+  to_wait = if @garden.motion is :combing(beat) { rhythm.harvest_beats - beat } else { 0 }
+  to_wait + encore.beats_left + 1
+}
+
 pub fn Stage.advance(edit self, current: Current, luck: Size) {
+  // An encore runs down to its end, keeping to its verse, and none begins by itself.
+  claim @beats_of_encore() == max(old @beats_of_encore() - 1, 0)
+  claim if @encore is some(encore) { (old @encore)?.verse == encore.verse }
+
+  // The garden waits while an encore is played. On any other beat, it moves on.
+  claim if @encore is not none and old @garden.motion is :swaying(_) {
+    @garden == old @garden
+  } else {
+    @garden == (old @garden).advanced(current, luck)
+  }
+
+  // The crab never skips a beat, even as an encore begins or ends.
+  claim @place_in_sway()
+    == (old @place_in_sway() + (if @motion() is :swaying(_) { 1 } else { 0 })) % sway
+
   if @garden.motion is :swaying(_) {
     if edit @encore is some(encore) and encore.beats_left > 0 {
       encore.beats_left -= 1
