@@ -69,12 +69,21 @@ pub fn Garden.new(luck: Size) -> Garden {
 
 // Grows on from the leftovers of saved harvests. It's none if no garden could have left them.
 pub fn Garden.resume(take harvests: List<Verse>) -> Garden? {
+  claim if result is some(resumed) {
+    resumed.harvests == old harvests and resumed.verse.sprout_count() == 0
+  }
+
   if harvests.size > harvests_kept or not is_lineage(harvests) { return none }
   last = try harvests.last()
 
   // No garden lives this long, and counting on from here could overflow.
   if last.number > Int.max_value() / 2 { return none }
   Garden { verse: last.next(), harvests, motion: :swaying(0) }
+}
+
+pub proof fn any_real_record_is_resumed(garden: Garden) {
+  require garden.harvests.size > 0 and garden.verse.number < 1_000_000_000_000
+  claim if Garden.resume(garden.harvests) returns resumed { resumed is not none }
 }
 
 // Moves on by one beat.
@@ -85,9 +94,20 @@ pub fn Garden.advance(edit self, current: Current, luck: Size) {
     :combing(beat) => @motion == :combing(beat + 1) or @motion == :swaying(0)
   }
 
+  // The crab eats at the first end of a sway, from its third on, that finds the verse ready. It
+  // never leaves a harvest unfinished.
+  claim match old @motion {
+    :swaying(beat) => (@motion == :combing(0))
+      == (beat + 1 >= 3 * sway and (beat + 1) % sway == 0 and old @verse.is_ready())
+    :combing(beat) =>
+      (@motion == :swaying(0)) == (beat + 1 == rhythm.harvest_beats) and @verse == old @verse
+  }
+
   // Only a harvest changes the record, and what it records is the verse that was growing.
   claim if @motion == :combing(0) {
-    @harvests.last() == old @verse and @verse == old @verse.next()
+    @harvests.last() == old @verse
+      and @verse == old @verse.next()
+      and @harvests.size == min(old @harvests.size + 1, harvests_kept)
   } else {
     @harvests == old @harvests
   }

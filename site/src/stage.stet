@@ -82,6 +82,10 @@ spec fn Stage.beats_of_encore(self) -> Int {
 }
 
 pub fn Stage.advance(edit self, current: Current, luck: Size) {
+  // A panic here would stop the page's clock.
+  claim never panics except [verse.numbers_run_out]
+  claim terminates
+
   // An encore runs down to its end, keeping to its verse, and none begins by itself.
   claim @beats_of_encore() == max(old @beats_of_encore() - 1, 0)
   claim if @encore is some(encore) { (old @encore)?.verse == encore.verse }

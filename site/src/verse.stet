@@ -77,6 +77,7 @@ spec fn has_sprouted(grown: Arm, due: Int) -> Bool {
 // The high arm has one seed more, so a larger share may only bring the low arm level with it.
 pub proof fn what_the_favored_arm_bears(harvest: Verse, current: Current) {
   require harvest.is_ready() and harvest.has_its_shares(current)
+
   spec lead = harvest.high.colonies.size - harvest.low.colonies.size
   claim if current > 0 { lead > 0 or (lead == 0 and harvest.high.is_crowded()) }
   claim if current < 0 { lead <= 0 or harvest.low.is_crowded() }
@@ -88,8 +89,12 @@ pub fn Verse.next(self) -> Verse {
   claim result.descends_from(self) and result.sprout_count() == 0
   claim result.low == @low.combed() and result.high == @high.combed()
 
-  Verse { number: @number + 1, low: @low.combed(), high: @high.combed() }
+  number = @number.checked_add(1) else numbers_run_out()
+  Verse { number, low: @low.combed(), high: @high.combed() }
 }
+
+// This would take trillions of years. It has a name so that a claim can allow this panic alone.
+pub fn numbers_run_out() -> never { panic("the verses can't be numbered any higher") }
 
 pub fn Verse.descends_from(self, parent: Verse) -> Bool {
   @number - 1 == parent.number
