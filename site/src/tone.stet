@@ -40,7 +40,7 @@ pub fn Instrument.tones(self, motion: Motion, verse: Verse, current: Current) ->
 
 // A wider stream plucks harder, the long bristles carry the pulse, and the comb is gentlest of all.
 fn force(bristle: Bristle, motion: Motion, current: Current) -> F64 {
-  if motion is :combing(_) { return 0.55 }
+  if motion is :combing(_) { return 0.5 }
   accent = if bristles.is_long(bristle.place) { 1.0 } else { 0.8 }
   accent * (1.0 + 0.18 * F64(favor(current, bristle.side)))
 }

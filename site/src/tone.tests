@@ -3,13 +3,15 @@ import ./garden { Garden }
 import ./pose { Pose }
 
 const elbow = Bristle { side: :high, place: 0 }
+const a_sway = List.filled_by(rhythm.sway, beat => Motion.swaying(beat))
+const a_harvest = List.filled_by(rhythm.harvest_beats, beat => Motion.combing(beat))
 
-// In this verse, both elbows have a seed.
-fn level_at_elbow(side: bristles.Side, motion: Motion, current: Current) -> F64 {
-  heard = Instrument {}.tones(motion, Verse.first(0), current)
-  found =
-    heard.first_where(it => it.bristle == Bristle { side, place: 0 }) else panic("it's silent")
-  found.partials[0].level
+// A bristle's first sound in these beats of a new verse.
+fn first_sound(bristle: Bristle, beats: [Motion], current: Current) -> Partial {
+  verse = Verse.first(0)
+  heard = beats.flat_map(motion => Instrument {}.tones(motion, verse, current))
+  found = heard.first_where(it => it.bristle == bristle) else panic("it's silent")
+  found.partials[0]
 }
 
 test "a note gets louder and longer as it ripens, and keeps its pitch" {
@@ -23,13 +25,28 @@ test "a note gets louder and longer as it ripens, and keeps its pitch" {
   expect notes[0].decay < 0.1 and notes[100].decay > 2.0
 }
 
-test "the favored arm is louder, and the other quieter" {
-  expect level_at_elbow(:high, :swaying(1), 1) > level_at_elbow(:high, :swaying(1), 0)
-  expect level_at_elbow(:low, :swaying(13), 1) < level_at_elbow(:low, :swaying(13), 0)
+test "a bristle has its own pitch in the water and under the comb, and rings only if it's sown" {
+  bristle = each(bristles.all)
+  for sound in [first_sound(bristle, a_sway, 0), first_sound(bristle, a_harvest, 0)] {
+    expect sound.frequency == Tuning.meadow.frequency(bristle)
+    expect (sound.decay > 0.1) == (Verse.first(0).ripeness(bristle) > 0)
+  }
+}
+
+test "each step of the current makes the favored arm louder, and the other quieter" {
+  bristle = each(bristles.all)
+  for current in -2..2 {
+    change =
+      first_sound(bristle, a_sway, current + 1).level - first_sound(bristle, a_sway, current).level
+    expect if bristle.side == :high { change > 0.0 } else { change < 0.0 }
+  }
 }
 
 test "the comb is softer than the weakest stream" {
-  expect level_at_elbow(:high, :combing(9), 0) < level_at_elbow(:high, :swaying(1), -2)
+  bristle = each(bristles.all)
+  current: Current = each(-2..=2)
+  expect first_sound(bristle, a_harvest, current).level
+    < first_sound(bristle, a_sway, current).level
 }
 
 test "the further right a bristle is drawn, the further right it's heard" {
@@ -40,7 +57,7 @@ test "the further right a bristle is drawn, the further right it's heard" {
 
 test "an hour has no silence of three seconds, and never more than twelve notes ringing" {
   set_time_limit(120s)
-  current: Current = each(-2, 0, 2)
+  current: Current = each(-2..=2)
   longest_ringing = Instrument { voice: :glass }
   var rng = random.new(current), growing = Garden(7)
   var last_sound = 0.0, endings = List<F64>()

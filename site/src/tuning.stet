@@ -36,3 +36,11 @@ test "no two notes of a scale are as close as a semitone" {
   steps = ratios(each(Tuning.all)) + [2.0]
   for i in 1..steps.size { expect steps[i] / steps[i - 1] > 1.1 }
 }
+
+test "a speck that spreads moves by more than a semitone, and less than a tritone" {
+  (tuning, seed) = (each(Tuning.all), each(bristles.all))
+  for place in bristles.places.filter(it => bristles.are_neighbors(it, seed.place)) {
+    ratio = tuning.frequency(Bristle { ..seed, place }) / tuning.frequency(seed)
+    expect 1.1 < max(ratio, 1.0 / ratio) < 1.4
+  }
+}
