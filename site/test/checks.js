@@ -1,5 +1,5 @@
 // Plays a verse on the page, and checks the samples that reach the speakers. Times are in seconds.
-const { sampleRate, wait, interrupt, recording } = window.rig;
+const { sampleRate, wait, doze, interrupt, recording } = window.rig;
 const beat = 0.27;
 const silence = 0.0001;
 
@@ -138,12 +138,28 @@ async function leaveForAnHour() {
   });
 }
 
+async function sleepForTenMinutes() {
+  const picture = () => document.querySelector(".crab-body").getAttribute("transform");
+  const saved = () => JSON.parse(localStorage.getItem("garden")).harvests.at(-1).number;
+  const before = saved();
+  doze(600);
+  await wait(0);
+  const onWaking = picture();
+  await wait(6);
+
+  check("after a sleep, the crab carries on and doesn't rush to catch up", expect => {
+    expect(saved() <= before + 1, `it went from harvest ${before} to ${saved()}`);
+    expect(picture() !== onWaking, "it has stopped");
+  });
+}
+
 try {
   // Nothing here needs the picture to be painted, which is slow.
   document.body.style.display = "none";
   await wait(0);
   await listenToAVerse();
   await leaveForAnHour();
+  await sleepForTenMinutes();
 } catch (error) {
   results.push({ title: "the checks run to their end", failure: error.stack });
 }

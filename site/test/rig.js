@@ -60,9 +60,14 @@ window.rig = (() => {
       const [id, timer] = [...timers].sort(([, a], [, b]) => a.due - b.due)[0] ?? [];
       if (!timer || timer.due > end) return moveTo(end);
       timers.delete(id);
-      moveTo(timer.due);
+      moveTo(Math.max(timer.due, now));
       timer.run();
     }
+  }
+
+  // Time passes and no timer runs, as when a laptop's lid is shut.
+  function doze(seconds) {
+    moveTo(now + seconds * 1000);
   }
 
   async function interrupt(seconds) {
@@ -78,5 +83,5 @@ window.rig = (() => {
     return { left: sound.getChannelData(0), right: sound.getChannelData(1) };
   }
 
-  return { sampleRate, wait, interrupt, recording };
+  return { sampleRate, wait, doze, interrupt, recording };
 })();
