@@ -180,10 +180,13 @@ test "the comb's run is heard a note at a time, each as the comb is drawn on its
   crop = bristles_with(tab, "ripe")
   tab.click("Listen")
   tab.set_frame_rate(60)
+  var previous: Bristle? = none
   moments = follow_tones(15, bristle => {
     // Roots are 17 apart, and the comb moves by a little over 3 in a frame.
     comb = position(tab, ".comb.{bristle.side.name} > g")
     expect (comb - position(tab, tuft(bristle))).length() < 4.0
+    if previous is some(combed) { expect tab.count(css("{tuft(combed)} .glow")) == 1 }
+    previous = bristle
   })
 
   expect moments.size == 26
