@@ -144,16 +144,22 @@ pub fn Garden.advanced(self, current: Current, luck: Size) -> Garden {
 // Every note keeps its place, and only the one in the water ripens. Until it's full, that gains 16
 // to 20 in a still current, and 3 more for each step that the current takes toward its arm.
 spec fn is_fed(before: Arm, after: Arm, in_water: Place?, steps_toward: Int) -> Bool {
-  after.colonies.size >= before.colonies.size and every i, was in before.colonies {
-    now = after.colonies[i]
-    least = was.ripeness + 16 + 3 * steps_toward
-    now.place == was.place
-      and if in_water == was.place {
-        min(least, arm.full) <= now.ripeness <= least + 4
-      } else {
-        now.ripeness == was.ripeness
-      }
+  sprouts_are_specks = every i in before.colonies.size..after.colonies.size {
+    after.colonies[i].ripeness == arm.speck
   }
+
+  sprouts_are_specks
+    and after.colonies.size >= before.colonies.size
+    and every i, was in before.colonies {
+      now = after.colonies[i]
+      least = was.ripeness + 16 + 3 * steps_toward
+      now.place == was.place
+        and if in_water == was.place {
+          min(least, arm.full) <= now.ripeness <= least + 4
+        } else {
+          now.ripeness == was.ripeness
+        }
+    }
 }
 
 // Whether the verse has the sprouts that it would if the current had been this all along.
