@@ -26,6 +26,18 @@ test "a save that no garden could have left is replaced by a new packet" {
   expect tab.is_visible("No. 1 · Early Murmur") and tab.count(css(".cluster")) == 5
 }
 
+test "a calendar with a harvest missing is set aside, and not written over" {
+  set_time_limit(120s)
+  three = grown_garden(3).harvests
+  damaged = json.encode(Saved { harvests: [three[0], three[2]] })
+  tab = open_garden()
+  tab.store(:local, "garden", damaged)
+  tab.reload()
+  tab.set_frame_rate(1)
+  wait(42s)
+  expect tab.stored(:local, "garden.unread") == damaged
+}
+
 test "a new packet is opened only once that's confirmed" {
   tab = open_saved(grown_garden(14))
   tab.click("New packet")
