@@ -11,12 +11,17 @@ test "after a reload, the garden grows on from its last harvest" {
   expect tab.is_visible("No. 2 · Pale Murmur") and bristles_with(tab, "cluster") == specks
 }
 
-test "a save that no garden could have left is replaced by a new packet" {
+test "a save that no garden could have left is set aside for a new packet" {
+  set_time_limit(120s)
   three = grown_garden(3).harvests
   one = json.encode(Saved { harvests: [three[0]] })
   damaged = each(
     "kelp",
     json.encode(Saved { harvests: [three[0], three[2]] }),
+    json.encode(Saved { harvests: [three[1], three[0]] }),
+    json.encode(Saved { harvests: [three[0], three[0]] }),
+    json.encode(Saved { harvests: [three[0], three[0].next()] }),
+    json.encode(Saved { harvests: [three[0]] + grown_garden(121).harvests }),
     one.replace(`"seed_count":3`, `"seed_count":9`),
     one.replace(`"number":1`, `"number":9223372036854775807`),
   )
@@ -24,18 +29,13 @@ test "a save that no garden could have left is replaced by a new packet" {
   tab.store(:local, "garden", damaged)
   tab.reload()
   expect tab.is_visible("No. 1 · Early Murmur") and tab.count(css(".cluster")) == 5
-}
 
-test "a calendar with a harvest missing is set aside, and not written over" {
-  set_time_limit(120s)
-  three = grown_garden(3).harvests
-  damaged = json.encode(Saved { harvests: [three[0], three[2]] })
-  tab = open_garden()
-  tab.store(:local, "garden", damaged)
-  tab.reload()
-  tab.set_frame_rate(1)
-  wait(42s)
+  // The first harvest takes its place.
+  tab.hide()
+  wait(36s)
   expect tab.stored(:local, "garden.unread") == damaged
+  tab.reload()
+  expect tab.is_visible("No. 2 · Pale Murmur")
 }
 
 test "a new packet is opened only once that's confirmed" {
