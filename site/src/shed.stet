@@ -1,6 +1,7 @@
 // What's kept in the browser between visits.
 import json { Json }
 import storage
+import ./garden { Garden }
 import ./tone { Instrument, Voice }
 import ./tuning { Tuning }
 import ./verse { Verse }
@@ -8,7 +9,13 @@ import ./verse { Verse }
 data Saved { harvests: List<Verse> = [] }
 Saved is Json
 
-live saved = storage.slot("garden", Saved {})
+// Harvests that can't be resumed count as unreadable, so that storage keeps a copy of them.
+fn read_saved(text: Str) -> Saved? {
+  found = try json.try_decode<Saved>(text)
+  if found.harvests.is_empty() or Garden.resume(found.harvests) is not none { found } else { none }
+}
+
+live saved = storage.slot("garden", Saved {}, from_text: read_saved)
 
 pub live harvests = @saved.value.harvests
 
