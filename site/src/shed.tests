@@ -1,4 +1,5 @@
 import test_tabs { css, wait }
+import ./almanac
 import ./helpers { bristles_with, grown_garden, open_garden, open_saved }
 
 with test_tabs
@@ -59,6 +60,27 @@ test "two tabs each keep to their own line, and what's saved is one of those lin
   expect first.count(css(".variety")) == 2 and second.count(css(".variety")) == 4
   first.reload()
   expect first.count(css(".variety")) == 4
+}
+
+test "a tab that was left behind doesn't erase an hour's calendar" {
+  set_time_limit(120s)
+  left_behind = open_garden()
+  left_behind.click("Pause")
+  open_saved(grown_garden(90)).close()
+  left_behind.click("Resume")
+  wait(36s)
+  expect open_garden().texts(css(".ribbon")) == ["No. 91 · {almanac.variety(91)}"]
+}
+
+test "a garden that was dug up isn't brought back by another tab" {
+  set_time_limit(120s)
+  _ = open_saved(grown_garden(14))
+  digger = open_garden()
+  digger.click("New packet")
+  digger.click("Dig it up")
+  digger.close()
+  wait(45s)
+  expect open_garden().texts(css(".ribbon")) == ["No. 1 · Early Murmur"]
 }
 
 test "the garden goes on when there's no room to save it" {
