@@ -10,7 +10,15 @@ import ./speaker { Speaker, WebAudio }
 with Speaker = WebAudio {}
 
 claim before player.sow_afresh() { dialog.confirm returned true }
-claim before shed.keep_harvests(latest) { latest.size > 0 or dialog.confirm returned true }
+claim before shed.replace_harvests(_) { dialog.confirm returned true }
+
+// Nothing else saves.
+claim never uses Storage.set except [
+  shed.add_harvest,
+  shed.replace_harvests,
+  shed.choose_tuning,
+  shed.choose_voice,
+]
 
 // Only the beat gives the speaker a tone.
 claim never uses Speaker.play except [player.sound_beat]

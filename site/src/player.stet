@@ -41,7 +41,7 @@ fn luck() -> Size { Random.below(1_000_000_000) }
 
 pub fn sow_afresh() {
   @playing = Stage(Garden(luck()))
-  shed.keep_harvests([])
+  shed.replace_harvests([])
 }
 
 pub fn set_flow(chosen: Current) { @flow = chosen }
@@ -107,7 +107,7 @@ fn play_beat() {
   @beats_played += 1
   @part = 0.0
   if @sound == :on { sound_beat() }
-  if @motion == :combing(0) { shed.keep_harvests(@harvests) }
+  if @motion == :combing(0) { shed.add_harvest(@harvests) }
 }
 
 fn sound_beat() {

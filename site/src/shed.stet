@@ -2,6 +2,7 @@
 import json { Json }
 import storage
 import ./garden { Garden }
+import ./record
 import ./tone { Instrument, Voice }
 import ./tuning { Tuning }
 import ./verse { Verse }
@@ -19,7 +20,11 @@ live saved = storage.slot("garden", Saved {}, from_text: read_saved)
 
 pub live harvests = @saved.value.harvests
 
-pub fn keep_harvests(latest: [Verse]) { @saved.set(Saved { harvests: latest }) }
+pub fn add_harvest(latest: [Verse]) {
+  @saved.change(it => it.harvests = record.after_harvest(it.harvests, latest))
+}
+
+pub fn replace_harvests(wanted: [Verse]) { @saved.set(Saved { harvests: wanted }) }
 
 live chosen = storage.slot("instrument", Instrument {})
 
