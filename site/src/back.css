@@ -1,3 +1,5 @@
+.supplanted { margin-bottom: 0.5rem; color: var(--red); font-size: 0.9rem; line-height: 1.22 }
+
 dl {
   display: grid;
   grid-template-columns: repeat(auto-fit, minmax(9rem, 1fr));

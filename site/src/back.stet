@@ -23,6 +23,7 @@ pub view Back() {
   <section class="packet back" aria-label="Back of the packet">
     <p class="flap">"Yeti Crab · Kiwa puravida · A Hardy Perennial"</p>
     <div class="frame">
+      if player.is_supplanted { <Supplanted/> }
       <Calendar/>
       <Directions/>
       <footer>
@@ -31,6 +32,14 @@ pub view Back() {
       </footer>
     </div>
   </section>
+}
+
+view Supplanted() {
+  <div class="supplanted">
+    <p role="alert">
+      "Another tab has changed the saved calendar, so this one isn’t being kept. Reload to take up the saved one."
+    </p>
+  </div>
 }
 
 view InstrumentChoices() {

@@ -108,6 +108,7 @@ pub fn Garden.advance(edit self, current: Current, luck: Size) {
     @harvests.last() == old @verse
       and @verse == old @verse.next()
       and @harvests.size == min(old @harvests.size + 1, harvests_kept)
+      and @harvests == (old @harvests)[old @harvests.size + 1 - @harvests.size..] + [old @verse]
   } else {
     @harvests == old @harvests
   }

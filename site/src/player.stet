@@ -33,6 +33,9 @@ pub live heard = @playing.heard()
 pub live harvests = @playing.garden.harvests
 pub live requested = @playing.requested()
 
+// Whether another tab has saved a different calendar, so that this garden's harvests aren't kept.
+pub live is_supplanted = shed.harvests != @harvests
+
 pub fn find_verse(number: Int) -> Verse? {
   if number == @verse.number { @verse } else { @harvests.first_where(it => it.number == number) }
 }

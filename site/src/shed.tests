@@ -1,6 +1,6 @@
-import test_tabs { css, wait }
+import test_tabs { css, role, wait }
 import ./almanac
-import ./helpers { bristles_with, grown_garden, open_garden, open_saved }
+import ./helpers { bristles_with, comes_true, grown_garden, open_garden, open_saved }
 
 with test_tabs
 
@@ -81,6 +81,35 @@ test "a garden that was dug up isn't brought back by another tab" {
   digger.close()
   wait(45s)
   expect open_garden().texts(css(".ribbon")) == ["No. 1 · Early Murmur"]
+}
+
+test "of two tabs that grow at once, the one that isn't being saved says so" {
+  set_time_limit(120s)
+  harvest_count = each(0, 3, 120)
+  ahead = open_saved(grown_garden(harvest_count))
+  wait(20s)
+  behind = open_garden()
+  expect behind.count(role(:alert)) == 0
+  newest = "Hear No. {harvest_count + 1} again"
+  expect comes_true(() => ahead.is_visible(newest))
+  kept = ahead.stored(:local, "garden")
+  expect comes_true(() => behind.is_visible(newest))
+  expect behind.stored(:local, "garden") == kept
+  expect ahead.count(role(:alert)) == 0 and behind.has_text(role(:alert), "isn’t being kept")
+  behind.reload()
+  expect behind.is_visible(newest) and behind.count(role(:alert)) == 0
+}
+
+test "harvests that found no room are saved once there is some" {
+  set_time_limit(120s)
+  tab = open_saved(grown_garden(3))
+  tab.set_storage_full(true)
+  expect comes_true(() => tab.is_visible("No. 5, from No. 4"))
+  expect tab.has_text(css("body"), "couldn't be saved") and tab.count(css(".supplanted")) == 0
+  tab.set_storage_full(false)
+  expect comes_true(() => tab.is_visible("No. 6, from No. 5"))
+  tab.reload()
+  expect tab.count(css(".variety")) == 6
 }
 
 test "the garden goes on when there's no room to save it" {
