@@ -1,4 +1,5 @@
-.supplanted { margin-bottom: 0.5rem; color: var(--red); font-size: 0.9rem; line-height: 1.22 }
+.supplanted { display: flex; align-items: center; gap: 0.6rem; margin-bottom: 0.5rem }
+.supplanted p { flex: 1; color: var(--red); font-size: 0.9rem; line-height: 1.22 }
 
 dl {
   display: grid;

@@ -19,10 +19,23 @@ action ask_to_sow_afresh() {
   if is_sure { player.sow_afresh() }
 }
 
+action ask_to_keep_this_garden() {
+  skip if running
+
+  is_sure = await dialog.confirm(
+    "Keep this calendar instead?",
+    detail: "It will replace the one that the other tab saved.",
+    accept: "Replace it",
+    decline: "Leave it",
+    is_destructive: true,
+  )
+  if is_sure { player.keep_this_garden() }
+}
+
 pub view Back() {
   <section class="packet back" aria-label="Back of the packet">
     <p class="flap">"Yeti Crab · Kiwa puravida · A Hardy Perennial"</p>
-    <div class="frame">
+    <div class="frame" tabindex="-1">
       if player.is_supplanted { <Supplanted/> }
       <Calendar/>
       <Directions/>
@@ -39,6 +52,7 @@ view Supplanted() {
     <p role="alert">
       "Another tab has changed the saved calendar, so this one isn’t being kept. Reload to take up the saved one."
     </p>
+    <button class="small" on.click={ask_to_keep_this_garden()}>"Keep this one"</button>
   </div>
 }
 

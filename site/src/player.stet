@@ -47,6 +47,8 @@ pub fn sow_afresh() {
   shed.replace_harvests([])
 }
 
+pub fn keep_this_garden() { shed.replace_harvests(@harvests) }
+
 pub fn set_flow(chosen: Current) { @flow = chosen }
 
 pub fn nudge(toward: Side) {

@@ -100,6 +100,23 @@ test "of two tabs that grow at once, the one that isn't being saved says so" {
   expect behind.is_visible(newest) and behind.count(role(:alert)) == 0
 }
 
+test "a tab that isn't being saved can take over, once that's confirmed" {
+  set_time_limit(120s)
+  mine = open_saved(grown_garden(3))
+  other = open_saved(grown_garden(14))
+  other.click("Pause")
+  theirs = other.stored(:local, "garden")
+  mine.click("Keep this one")
+  mine.click("Leave it")
+  expect mine.stored(:local, "garden") == theirs
+  mine.click("Keep this one")
+  mine.click("Replace it")
+  wait(45s)
+  expect not mine.is_visible("Keep this one") and other.is_visible("Keep this one")
+  other.reload()
+  expect other.texts(css(".ribbon")) == ["No. 5 · Dwarf Shanty"]
+}
+
 test "harvests that found no room are saved once there is some" {
   set_time_limit(120s)
   tab = open_saved(grown_garden(3))
