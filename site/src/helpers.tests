@@ -32,6 +32,11 @@ pub fn bristles_with(tab: BrowserTab, class: Str) -> List<Bristle> {
   bristles.all.filter(it => tab.count(css("{tuft(it)} .{class}")) > 0)
 }
 
+// Where the crab is drawn, which changes in every frame while it sways.
+pub fn crab_drawn(tab: BrowserTab) -> Text {
+  tab.attribute(css(".crab-body"), "transform") else panic("it isn't placed")
+}
+
 // A garden that has just made this many harvests.
 pub fn grown_garden(harvest_count: Int) -> Garden {
   var rng = random.new(5)
