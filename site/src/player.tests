@@ -1,7 +1,9 @@
+import random
 import test_tabs { BrowserTab, css, open_blank_tab, wait }
 import ./bristles { Bristle }
 import ./helpers {
-  FakeSpeaker, bristles_with, grown_garden, open_garden, open_saved, tones_played, comes_true, tuft,
+  FakeSpeaker, bristles_with, crab_drawn, grown_garden, open_garden, open_saved, tones_played,
+  comes_true, tuft,
 }
 import ./point { Point }
 
@@ -78,6 +80,44 @@ test "the music keeps its time in a hidden tab" {
   tab.hide()
   wait(beat_length * 32)
   expect tones_played().size == 2 * 26
+}
+
+type Step = toggle_sound | toggle_pause | toggle_hidden | reload
+
+test "the garden moves just when it's seen or heard and isn't paused" {
+  set_time_limit(120s)
+  tab = open_garden()
+  var is_seen = true, is_heard = false, was_paused = false
+  var rng = random.new(1)
+  for _ in 0..200 {
+    match Step.all[rng.below(Step.all.size)] {
+      :toggle_hidden => {
+        is_seen = not is_seen
+        if is_seen { tab.show() } else { tab.hide() }
+      }
+      :reload => {
+        tab.reload()
+        tab.set_frame_rate(1)
+        is_heard = false
+        was_paused = false
+      }
+      :toggle_sound if is_seen => {
+        tab.click(if is_heard { "Mute" } else { "Listen" })
+        is_heard = not is_heard
+        if is_heard { was_paused = false }
+      }
+      :toggle_pause if is_seen => {
+        tab.click(if was_paused { "Resume" } else { "Pause" })
+        was_paused = not was_paused
+      }
+      else => {}
+    }
+
+    wait(beat_length)
+    before = crab_drawn(tab)
+    wait(beat_length * 2)
+    expect (crab_drawn(tab) != before) == ((is_seen or is_heard) and not was_paused)
+  }
 }
 
 test "for someone who wants less motion, the crab waits to be asked" {
