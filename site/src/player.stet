@@ -1,4 +1,5 @@
 // The page's state, and the clock that moves it.
+import tab
 import ./bristles { Side }
 import ./current { Current }
 import ./garden { Garden }
@@ -14,6 +15,9 @@ var playing = Stage(Garden.resume(shed.harvests) else Garden(luck()))
 pub var sound = Sound.off
 pub var flow: Current = 0
 pub var is_paused = Window.matches_media("(prefers-reduced-motion: reduce)")
+
+// The garden rests while it's neither seen nor heard.
+live is_moving = not @is_paused and (tab.visible or @sound == :on)
 
 var beat_began = Clock.monotonic()
 var beats_played = 0
@@ -93,7 +97,7 @@ pub fn toggle_encore(wanted: Verse) {
 
 // Beats are kept by a timer, since a hidden tab gets no frames and the music should go on there.
 task keep_time {
-  run while not @is_paused
+  run while @is_moving
 
   @beat_began = Clock.monotonic() - beat_length * (@part * 1000.0).to_int_clamped() / 1000
   loop {
@@ -123,7 +127,7 @@ fn sound_beat() {
 }
 
 task animate {
-  run while not @is_paused
+  run while @is_moving
 
   loop {
     _ = await Window.next_frame()

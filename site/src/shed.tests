@@ -40,7 +40,6 @@ test "a save that no garden could have left is set aside for a new packet" {
   expect tab.is_visible("No. 1 · Early Murmur") and tab.count(css(".cluster")) == 5
 
   // The first harvest takes its place.
-  tab.hide()
   wait(36s)
   expect tab.stored(:local, "garden.unread") == damaged
   tab.reload()
