@@ -1,5 +1,5 @@
 // Plays a verse on the page, and checks the samples that reach the speakers. Times are in seconds.
-const { sampleRate, wait, doze, interrupt, recording } = window.rig;
+const { sampleRate, wait, doze, interrupt, setHidden, recording } = window.rig;
 const beat = 0.27;
 const silence = 0.0001;
 
@@ -7,6 +7,9 @@ async function click(label) {
   [...document.querySelectorAll("button")].find(it => it.textContent.trim() === label).click();
   await wait(0);
 }
+
+const picture = () => document.querySelector(".crab-body").getAttribute("transform");
+const saved = () => JSON.parse(localStorage.getItem("garden")).harvests.at(-1).number;
 
 const range = (from, to) => Array.from({ length: to - from }, (_, i) => from + i);
 const between = (samples, from, to) => samples.subarray(from * sampleRate, to * sampleRate);
@@ -125,6 +128,21 @@ async function listenToAVerse() {
   });
 }
 
+async function takeAPhoneCall() {
+  const before = { harvest: saved(), picture: picture() };
+  setHidden(true);
+  await interrupt(120);
+  const after = { harvest: saved(), picture: picture() };
+  await wait(1);
+
+  check("a hidden page rests while its sound is interrupted, and then plays on", expect => {
+    expect(after.harvest === before.harvest, `it went on to harvest ${after.harvest}`);
+    expect(after.picture === before.picture, "the crab moved");
+    expect(picture() !== after.picture, "it has stopped");
+  });
+  setHidden(false);
+}
+
 async function leaveForAnHour() {
   await click("Mute");
   await wait(3600);
@@ -139,8 +157,6 @@ async function leaveForAnHour() {
 }
 
 async function sleepForTenMinutes() {
-  const picture = () => document.querySelector(".crab-body").getAttribute("transform");
-  const saved = () => JSON.parse(localStorage.getItem("garden")).harvests.at(-1).number;
   const before = saved();
   doze(600);
   await wait(0);
@@ -158,6 +174,7 @@ try {
   document.body.style.display = "none";
   await wait(0);
   await listenToAVerse();
+  await takeAPhoneCall();
   await leaveForAnHour();
   await sleepForTenMinutes();
 } catch (error) {

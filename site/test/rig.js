@@ -77,11 +77,19 @@ window.rig = (() => {
     isInterrupted = false;
   }
 
+  function setHidden(isHidden) {
+    Object.defineProperties(document, {
+      hidden: { value: isHidden, configurable: true },
+      visibilityState: { value: isHidden ? "hidden" : "visible", configurable: true },
+    });
+    document.dispatchEvent(new Event("visibilitychange", { bubbles: true }));
+  }
+
   // All that has reached the speakers since the sound was first switched on.
   async function recording() {
     const sound = await recorder.startRendering();
     return { left: sound.getChannelData(0), right: sound.getChannelData(1) };
   }
 
-  return { sampleRate, wait, doze, interrupt, recording };
+  return { sampleRate, wait, doze, interrupt, setHidden, recording };
 })();
