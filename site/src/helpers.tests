@@ -12,6 +12,7 @@ pub data FakeSpeaker { works: Bool = true }
 pub FakeSpeaker is Speaker {
   fn switch_on(self) -> Bool { @works }
   fn switch_off(self) {}
+  fn keep_awake(self) -> Bool { @works }
   fn play(self, _tone: Tone, _seconds_from_now: F64) {}
 }
 

@@ -107,7 +107,9 @@ task keep_time {
     // After a long gap, as when a laptop wakes, the crab carries on and doesn't rush to catch up.
     now = Clock.monotonic()
     @beat_began = if now - due > beat_length / 2 { now } else { due }
-    play_beat()
+
+    // Sound that's on may still not be heard, as during a phone call.
+    if tab.visible or Speaker.keep_awake() { play_beat() }
   }
 }
 

@@ -7,6 +7,9 @@ pub port Speaker {
   // Answers false if this browser can't make sound.
   switch_on() -> Bool
   switch_off()
+
+  // Answers false while the device has taken the sound away, and asks to have it back.
+  keep_awake() -> Bool
   play(tone: Tone, seconds_from_now: F64)
 }
 
@@ -15,6 +18,7 @@ pub data WebAudio {}
 pub WebAudio is Speaker {
   fn switch_on(self) -> Bool { start() }
   fn switch_off(self) { fade_to(0.0) }
+  fn keep_awake(self) -> Bool { stay_running() }
   fn play(self, tone: Tone, seconds_from_now: F64) { schedule(tone, seconds_from_now) }
 }
 
@@ -29,6 +33,12 @@ fn start() -> Bool {
   fade_to(1.0)
   wake()
   @mixer is not none
+}
+
+fn stay_running() -> Bool {
+  if @mixer is some(mixer) and mixer.context.state == :running { return true }
+  wake()
+  false
 }
 
 // A phone suspends the sound for a call, and doesn't always start it again.
@@ -82,10 +92,7 @@ fn cavern(context: AudioContext) -> AudioBuffer {
 fn schedule(tone: Tone, seconds_from_now: F64) {
   if @mixer is some(mixer) {
     // A suspended context's clock stands still, so tones would pile up and then sound all at once.
-    if mixer.context.state != :running {
-      wake()
-      return
-    }
+    if not stay_running() { return }
 
     panner = StereoPannerNode(mixer.context, pan: tone.pan())
     panner.connect(mixer.input)
