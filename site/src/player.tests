@@ -1,6 +1,6 @@
 import random
 import test_tabs { BrowserTab, css, open_blank_tab, wait }
-import ./bristles { Bristle }
+import ./bristles { Bristle, Place }
 import ./helpers {
   FakeSpeaker, bristles_with, crab_drawn, grown_garden, open_garden, open_saved, tones_played,
   comes_true, tuft,
@@ -269,4 +269,70 @@ test "a first visit and a new packet don't always bring the same seeds" {
   }
 
   expect sowings.size >= 3
+}
+
+const frame = 10ms
+
+// Lets these frames go by, pressing Pause or Resume before each one that's in `presses`. It expects
+// each note's bristle to be lit and in its place as the note starts, and returns them in order.
+fn listen_through(tab: BrowserTab, frames: Int, presses: [Int]) -> List<Bristle> {
+  var coming = List<(F64, Bristle)>(), sounded = List<Bristle>()
+  var noted = Speaker.play.calls.size
+  for count in 0..frames {
+    if presses.has(count) {
+      tab.click(if tab.is_visible("Pause") { "Pause" } else { "Resume" })
+      wait(0s)
+    }
+
+    now = (frame * count).float_seconds()
+    for call in Speaker.play.calls[noted..] {
+      coming.push((now + call.args.seconds_from_now, call.args.tone.bristle))
+    }
+
+    noted = Speaker.play.calls.size
+    for (_, bristle) in coming.filter(it => it.0 <= now) {
+      expect_touched(tab, bristle)
+      sounded.push(bristle)
+    }
+
+    coming.retain(it => it.0 > now)
+    wait(frame)
+  }
+
+  sounded
+}
+
+fn expect_touched(tab: BrowserTab, bristle: Bristle) {
+  expect tab.count(css("{tuft(bristle)} .glow")) == 1
+  root = position(tab, tuft(bristle))
+  if tab.count(css(".comb")) > 0 {
+    expect (position(tab, ".comb.{bristle.side.name} > g") - root).length() < 4.0
+  } else {
+    expect root.x.is_near(if bristle.side == :low { -188.0 } else { 188.0 }, 2.0)
+  }
+}
+
+fn low(place: Place) -> Bristle { Bristle { side: :low, place } }
+fn high(place: Place) -> Bristle { Bristle { side: :high, place } }
+
+const comb_run = bristles.places.reversed().map(high) + bristles.places.reversed().map(low)
+
+test "Pause lets the picture finish its beat, and Resume goes on with the next" {
+  tab = open_garden(frame_rate: 100)
+  tab.click("Listen")
+  expect listen_through(tab, 28 + 27, [28]) == [low(12), high(0)]
+  stopped_at = crab_drawn(tab)
+  wait(5s)
+  expect crab_drawn(tab) == stopped_at and tones_played().size == 2
+  expect listen_through(tab, 27, [0]) == [low(11), high(1)]
+}
+
+test "a harvest that's paused and resumed several times is heard whole, under the comb" {
+  set_time_limit(120s)
+  tab = open_garden()
+  expect comes_true(() => tab.has_text(css(".progress"), "Harvest"))
+  tab.click("Listen")
+  tab.set_frame_rate(100)
+  presses = [136, 141, 146, 200, 205, 210, 215, 232, 260, 265, 300, 400, 405, 410]
+  expect listen_through(tab, 650, presses) == comb_run
 }
