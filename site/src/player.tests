@@ -336,3 +336,27 @@ test "a harvest that's paused and resumed several times is heard whole, under th
   presses = [136, 141, 146, 200, 205, 210, 215, 232, 260, 265, 300, 400, 405, 410]
   expect listen_through(tab, 650, presses) == comb_run
 }
+
+test "however Pause and Resume are pressed, each note is played once, in order, with its bristle lit" {
+  set_time_limit(120s)
+  is_harvest = each(false, true)
+  var rng = random.new(each(1..=3))
+
+  // Half of the presses come within 50 ms of the last, and the others within two beats.
+  var presses = List<Int>(), latest = if is_harvest { 120 } else { 0 }
+  for _ in 0..30 {
+    latest += 1 + rng.below(if rng.below(2) == 0 { 5 } else { 54 })
+    presses.push(latest)
+  }
+
+  tab = open_garden()
+  if is_harvest {
+    expect comes_true(() => tab.has_text(css(".progress"), "Harvest"))
+  }
+
+  tab.click("Listen")
+  tab.set_frame_rate(100)
+  a_stroke = bristles.places.flat_map(place => [low(12 - place), high(place)])
+  sounded = listen_through(tab, latest + 150, presses)
+  expect if is_harvest { sounded == comb_run } else { sounded[..26] == a_stroke }
+}
