@@ -16,6 +16,7 @@ test "a paused crab keeps still, and goes on from where it was" {
   tab = open_garden(frame_rate: 4)
   wait(2s)
   tab.click("Pause")
+  wait(270ms)
   stopped_at = tab.attribute(css(".crab-body"), "transform")
   wait(1m)
   expect tab.attribute(css(".crab-body"), "transform") == stopped_at

@@ -11,13 +11,27 @@ import ./verse { Verse }
 
 pub type Sound = off | on | unavailable
 
+// A beat's tones go to the speaker as it begins, so Pause has to let the picture finish that beat.
+type Pace = going | finishing_beat | stopped
+
 var playing = Stage(Garden.resume(shed.harvests) else Garden(luck()))
 pub var sound = Sound.off
 pub var flow: Current = 0
-pub var is_paused = Window.matches_media("(prefers-reduced-motion: reduce)")
 
-// The garden rests while it's neither seen nor heard.
-live is_moving = not @is_paused and (tab.visible or @sound == :on)
+var pace: Pace = if Window.matches_media("(prefers-reduced-motion: reduce)") {
+  :stopped
+} else {
+  :going
+}
+
+pub live is_paused = @pace != :going
+
+live is_moving = match @pace {
+  // The garden rests while it's neither seen nor heard.
+  :going => tab.visible or @sound == :on
+  :finishing_beat => true
+  :stopped => false
+}
 
 var beat_began = Clock.monotonic()
 var beats_played = 0
@@ -70,7 +84,9 @@ task ease_drift {
   @drift = F64(@flow)
 }
 
-pub fn toggle_pause() { @is_paused = not @is_paused }
+pub fn toggle_pause() {
+  @pace = if @is_paused { :going } else { :finishing_beat }
+}
 
 pub fn toggle_sound() {
   if @sound == :on { mute() } else { listen() }
@@ -78,7 +94,7 @@ pub fn toggle_sound() {
 
 fn listen() {
   @sound = if Speaker.switch_on() { :on } else { :unavailable }
-  @is_paused = false
+  @pace = :going
 }
 
 fn mute() {
@@ -103,6 +119,11 @@ task keep_time {
   loop {
     due = @beat_began + beat_length
     await sleep(max(due - Clock.monotonic(), 0s))
+    if @is_paused {
+      @part = 1.0
+      @pace = :stopped
+      return
+    }
 
     // After a long gap, as when a laptop wakes, the crab carries on and doesn't rush to catch up.
     now = Clock.monotonic()

@@ -124,7 +124,9 @@ test "for someone who wants less motion, the crab waits to be asked" {
   tab = open_blank_tab()
   tab.set_reduced_motion(true)
   tab.visit("/")
-  expect tab.is_visible("Resume")
+  opened_at = crab_drawn(tab)
+  wait(1s)
+  expect tab.is_visible("Resume") and crab_drawn(tab) == opened_at
   tab.click("Listen")
   wait(500ms)
   expect tab.is_visible("Pause") and tab.count(css(".glow")) == 2
@@ -327,6 +329,19 @@ test "Pause lets the picture finish its beat, and Resume goes on with the next" 
   expect listen_through(tab, 27, [0]) == [low(11), high(1)]
 }
 
+test "a page that's paused and hidden at once is still when it's shown" {
+  tab = open_garden(frame_rate: 100)
+  wait(280ms)
+  tab.click("Pause")
+  tab.hide()
+  wait(90m)
+  tab.show()
+  shown_at = crab_drawn(tab)
+  wait(1s)
+  expect tab.is_visible("Resume") and crab_drawn(tab) == shown_at
+  expect bristles_with(tab, "glow") == [low(12), high(0)]
+}
+
 test "a harvest that's paused and resumed several times is heard whole, under the comb" {
   set_time_limit(120s)
   tab = open_garden()
@@ -356,7 +371,9 @@ test "however Pause and Resume are pressed, each note is played once, in order, 
 
   tab.click("Listen")
   tab.set_frame_rate(100)
-  a_stroke = bristles.places.flat_map(place => [low(12 - place), high(place)])
+  a_sway = bristles.places.flat_map(place => [low(12 - place), high(place)])
+    + bristles.places.flat_map(place => [low(place), high(12 - place)])
+  in_order = if is_harvest { comb_run + a_sway } else { a_sway }
   sounded = listen_through(tab, latest + 150, presses)
-  expect if is_harvest { sounded == comb_run } else { sounded[..26] == a_stroke }
+  expect sounded.size >= 26 and sounded == in_order[..sounded.size]
 }
