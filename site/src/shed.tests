@@ -7,6 +7,10 @@ import ./speaker { Speaker }
 
 with test_tabs, Speaker = FakeSpeaker {}
 
+const damage_notice = "The saved calendar couldn't be read, so a new packet was sown."
+
+fn notices(tab: BrowserTab) -> List<Text> { tab.texts(css(".back [role=alert]")) }
+
 fn saved_numbers(tab: BrowserTab) -> List<Int> {
   text = tab.stored(:local, "garden") else return []
   json.decode<Saved>(text).harvests.map(it => Int(it.number))
@@ -44,6 +48,25 @@ test "a save that no garden could have left is set aside for a new packet" {
   expect tab.stored(:local, "garden.unread") == damaged
   tab.reload()
   expect tab.is_visible("No. 2 · Pale Murmur")
+}
+
+test "a damaged save is announced, and that stays until it's dismissed" {
+  set_time_limit(120s)
+  tab = open_garden()
+  expect notices(tab).is_empty()
+  tab.store(:local, "garden", "kelp")
+  tab.reload()
+  expect tab.is_visible("No. 1 · Early Murmur") and notices(tab) == [damage_notice]
+  expect comes_true(() => tab.is_visible("Hear No. 1 again"))
+  expect notices(tab) == [damage_notice] and tab.stored(:local, "garden.unread") == "kelp"
+  tab.click("Dismiss")
+  expect notices(tab).is_empty()
+  tab.reload()
+  expect tab.is_visible("No. 2 · Pale Murmur") and notices(tab).is_empty()
+  tab.click("New packet")
+  tab.click("Dig it up")
+  tab.reload()
+  expect tab.is_visible("No. 1 · Early Murmur") and notices(tab).is_empty()
 }
 
 test "a new packet is opened only once that's confirmed" {
