@@ -42,6 +42,7 @@ test "a save that no garden could have left is set aside for a new packet" {
   tab.store(:local, "garden", damaged)
   tab.reload()
   expect tab.is_visible("No. 1 · Early Murmur") and tab.count(css(".cluster")) == 5
+  expect notices(tab) == [damage_notice]
 
   // The first harvest takes its place.
   wait(36s)
@@ -67,6 +68,20 @@ test "a damaged save is announced, and that stays until it's dismissed" {
   tab.click("Dig it up")
   tab.reload()
   expect tab.is_visible("No. 1 · Early Murmur") and notices(tab).is_empty()
+}
+
+test "wherever a save is damaged, the page either grows on from it or says that it couldn't" {
+  set_time_limit(120s)
+  whole = json.encode(Saved { harvests: grown_garden(1).harvests })
+  tab = open_garden()
+  for at in 0..whole.size by 9 {
+    for damaged in ["{whole[..at]}", "{whole[..at]}7{whole[at + 1..]}"] {
+      tab.store(:local, "garden", damaged)
+      tab.reload()
+      is_resumed = tab.count(css(".encore")) == 1
+      expect notices(tab).has(damage_notice) != is_resumed
+    }
+  }
 }
 
 test "a new packet is opened only once that's confirmed" {
