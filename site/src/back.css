@@ -1,5 +1,5 @@
-.supplanted { display: flex; align-items: center; gap: 0.6rem; margin-bottom: 0.5rem }
-.supplanted p { flex: 1; color: var(--red); font-size: 0.9rem; line-height: 1.22 }
+.notice { display: flex; align-items: center; gap: 0.6rem; margin-bottom: 0.5rem }
+.notice p { flex: 1; color: var(--red); font-size: 0.9rem; line-height: 1.22 }
 
 dl {
   display: grid;

@@ -36,6 +36,7 @@ pub view Back() {
   <section class="packet back" aria-label="Back of the packet">
     <p class="flap">"Yeti Crab · Kiwa puravida · A Hardy Perennial"</p>
     <div class="frame" tabindex="-1">
+      <DamageNotice/>
       if player.is_supplanted { <Supplanted/> }
       <Calendar/>
       <Directions/>
@@ -47,8 +48,20 @@ pub view Back() {
   </section>
 }
 
+view DamageNotice() {
+  // This is read once, as the page opens, since the first harvest replaces the damaged save.
+  var is_showing = shed.is_damaged
+
+  if @is_showing {
+    <div class="notice">
+      <p role="alert">"The saved calendar couldn't be read, so a new packet was sown."</p>
+      <button class="small" on.click={@is_showing = false}>"Dismiss"</button>
+    </div>
+  }
+}
+
 view Supplanted() {
-  <div class="supplanted">
+  <div class="notice supplanted">
     <p role="alert">
       "Another tab has changed the saved calendar, so this one isn’t being kept. Reload to take up the saved one."
     </p>

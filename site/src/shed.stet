@@ -13,12 +13,19 @@ Saved is Json
 // Harvests that can't be resumed count as unreadable, so that storage keeps a copy of them.
 fn read_saved(text: Str) -> Saved? {
   found = try json.try_decode<Saved>(text)
-  if found.harvests.is_empty() or Garden.resume(found.harvests) is not none { found } else { none }
+  if Garden.resume(found.harvests) is not none or holds_nothing(text) { found } else { none }
+}
+
+// This looks under every name, or harvests under a damaged one would pass for an empty calendar.
+fn holds_nothing(text: Str) -> Bool {
+  lists = json.try_decode<Map<Text, List<Verse>>>(text) else return false
+  lists.all((_, verses) => verses.is_empty())
 }
 
 live saved = storage.slot("garden", Saved {}, from_text: read_saved)
 
 pub live harvests = @saved.value.harvests
+pub live is_damaged = @saved.is_unreadable
 
 pub fn add_harvest(latest: [Verse]) {
   @saved.change(it => it.harvests = record.after_harvest(it.harvests, latest))

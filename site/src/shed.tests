@@ -35,6 +35,7 @@ test "a save that no garden could have left is set aside for a new packet" {
     json.encode(Saved { harvests: [three[0], three[0]] }),
     json.encode(Saved { harvests: [three[0], three[0].next()] }),
     json.encode(Saved { harvests: [three[0]] + grown_garden(121).harvests }),
+    one.replace("harvests", "harves7s"),
     one.replace(`"seed_count":3`, `"seed_count":9`),
     one.replace(`"number":1`, `"number":9223372036854775807`),
   )
@@ -66,6 +67,13 @@ test "a damaged save is announced, and that stays until it's dismissed" {
   expect tab.is_visible("No. 2 · Pale Murmur") and notices(tab).is_empty()
   tab.click("New packet")
   tab.click("Dig it up")
+  tab.reload()
+  expect tab.is_visible("No. 1 · Early Murmur") and notices(tab).is_empty()
+}
+
+test "an empty calendar brings no notice" {
+  tab = open_garden()
+  tab.store(:local, "garden", each(`{"harvests":[]}`, `{ "harvests": [] }`, `{}`))
   tab.reload()
   expect tab.is_visible("No. 1 · Early Murmur") and notices(tab).is_empty()
 }
