@@ -1,8 +1,9 @@
-import test_tabs { BrowserTab, css, wait }
+import test_tabs { BrowserTab, css, role, wait }
 import ./bristles { Bristle }
-import ./helpers { bristles_with, grown_garden, open_garden, open_saved }
+import ./helpers { FakeSpeaker, bristles_with, comes_true, grown_garden, open_garden, open_saved }
+import ./speaker { Speaker }
 
-with test_tabs
+with test_tabs, Speaker = FakeSpeaker {}
 
 expect (across(:low, 12), across(:low, 0), across(:high, 0), across(:high, 12))
   == (3.5, 45.5, 54.5, 96.5)
@@ -48,4 +49,30 @@ test "a year's page begins with its parent, and the pages turn as far as the rec
   expect tab.is_disabled("Earlier year") and tab.count(css("li .missed")) == 12 * 5
   tab.click("Later year")
   expect tab.texts(css(".year")) == ["Year 2"] and tab.count(css(".variety")) == 13
+}
+
+// Waits for this verse's harvest, which is when the next one begins.
+fn wait_for_harvest(tab: BrowserTab, number: Int) {
+  for _ in 0..100 {
+    if (tab.stored(:local, "garden") else "").contains("\"number\":{number},") { return }
+    wait(1s)
+  }
+
+  panic("it was never harvested")
+}
+
+test "a ▷ that was reached by the Tab key keeps the calendar on its year" {
+  set_time_limit(120s)
+  tab = open_saved(grown_garden(11))
+  tab.focus("Pause")
+  for _ in 1..=5 { tab.press("tab") }
+  expect tab.is_focused(role(:button, "Hear No. 5 again"))
+  wait_for_harvest(tab, 12)
+  expect tab.texts(css(".year")) == ["Year 1"]
+  tab.press("enter")
+  expect comes_true(() => tab.is_visible("No. 5 · Dwarf Shanty"))
+  tab.focus("Pause")
+  expect tab.texts(css(".year")) == ["Year 1"]
+  tab.click("Later year")
+  expect tab.texts(css(".year")) == ["Year 2"] and tab.is_visible("No. 13, from No. 12")
 }
