@@ -76,3 +76,38 @@ test "a ▷ that was reached by the Tab key keeps the calendar on its year" {
   tab.click("Later year")
   expect tab.texts(css(".year")) == ["Year 2"] and tab.is_visible("No. 13, from No. 12")
 }
+
+type Step = click | tap | press(key: Text) | focus_elsewhere
+
+test "the year waits just for a ▷ that the keyboard is on, however the focus got there" {
+  set_time_limit(120s)
+  (steps, is_held): (List<Step>, Bool) = each(
+    ([], false),
+    ([:click], false),
+    ([:tap], false),
+    ([:click, :press("down")], false),
+    ([:click, :press("tab")], true),
+    ([:tap, :press("shift+tab")], true),
+    ([:click, :press("enter")], true),
+    ([:click, :press("tab"), :press("space")], true),
+    ([:click, :press("tab"), :click], false),
+    ([:click, :press("tab"), :focus_elsewhere], false),
+  )
+  tab = open_saved(grown_garden(23))
+  button = css("li:nth-child(5) .encore")
+  for step in steps {
+    match step {
+      :click => tab.click(button)
+      :tap => tab.tap(button)
+      :press(key) => tab.press(key)
+      :focus_elsewhere => tab.focus("Tuning")
+    }
+  }
+
+  focused = tab.texts(css("li:has(:focus) small"))
+  wait_for_harvest(tab, 24)
+  expect tab.texts(css(".year")) == [if is_held { "Year 2" } else { "Year 3" }]
+  if is_held {
+    expect focused.size == 1 and tab.texts(css("li:has(:focus) small")) == focused
+  }
+}
