@@ -1,6 +1,7 @@
 // The planting calendar, which shows a year of verses and traces each note to the speck it came
 // from.
 import icons { Icon }
+import page
 import ./almanac { VerseNumber }
 import ./bristles { Place, Side }
 import ./player
@@ -12,6 +13,16 @@ pub view Calendar() {
   live first_year = almanac.year(player.harvests.first()?.number else player.verse.number)
   live this_year = almanac.year(player.verse.number)
   live year = (@turned_to else @this_year).clamp(@first_year, @this_year)
+
+  // This is noted as the focus arrives, since :focus-visible lapses while another window is in use.
+  var came_by_keyboard = false
+
+  // A view's task runs before it's drawn, so the old year's buttons are still there to be asked.
+  task keep_keyboard_place {
+    restart on @this_year
+
+    if @turned_to is none and @came_by_keyboard and is_encore_focused() { turn_to(@this_year - 1) }
+  }
 
   // A new packet takes away the year that the calendar was turned to, so it follows again.
   task follow_new_packet {
@@ -49,7 +60,11 @@ pub view Calendar() {
     <span>"Variety"</span>
     <span class="arms"><span class="low">"Low arm"</span><span class="high">"High arm"</span></span>
   </div>
-  <ol aria-label="The verses of year {@year}">
+  <ol
+    aria-label="The verses of year {@year}"
+    on.focusin={@came_by_keyboard = page.exists(".encore:focus-visible")}
+    on.keydown={if event.key is "Enter" | " " { @came_by_keyboard = true }}
+  >
     for number in almanac.page_of(@year) { <Month number={number}/> }
   </ol>
   <p class="legend">
@@ -58,6 +73,10 @@ pub view Calendar() {
     <span><i class="growing"></i>"growing now"</span>
     <span>"Lines lead back to the parent."</span>
   </p>
+}
+
+fn is_encore_focused() -> Bool {
+  Window.find(".encore", "").any(((_, has_focus)) => has_focus)
 }
 
 view Month(number: VerseNumber) {

@@ -62,7 +62,7 @@ fn wait_for_harvest(tab: BrowserTab, number: Int) {
 }
 
 test "a ▷ that was reached by the Tab key keeps the calendar on its year" {
-  set_time_limit(120s)
+  set_time_limit(240s)
   tab = open_saved(grown_garden(11))
   tab.focus("Pause")
   for _ in 1..=5 { tab.press("tab") }
@@ -75,6 +75,8 @@ test "a ▷ that was reached by the Tab key keeps the calendar on its year" {
   expect tab.texts(css(".year")) == ["Year 1"]
   tab.click("Later year")
   expect tab.texts(css(".year")) == ["Year 2"] and tab.is_visible("No. 13, from No. 12")
+  for number in 13..=24 { wait_for_harvest(tab, number) }
+  expect tab.texts(css(".year")) == ["Year 3"]
 }
 
 type Step = click | tap | press(key: Text) | focus_elsewhere
