@@ -377,3 +377,22 @@ test "however Pause and Resume are pressed, each note is played once, in order, 
   sounded = listen_through(tab, latest + 150, presses)
   expect sounded.size >= 26 and sounded == in_order[..sounded.size]
 }
+
+test "every sway of a verse sounds each bristle twice, and then the comb sounds each once" {
+  set_time_limit(120s)
+  tab = open_garden()
+  tab.type("Current", each("-2", "-1", "0", "1", "2"))
+  tab.click("Listen")
+  var is_harvest = false
+  while not is_harvest {
+    is_harvest = tab.has_text(css(".progress"), "Harvest")
+    before = tones_played().size
+    wait(beat_length * (if is_harvest { 22 } else { 32 }))
+    sounded = tones_played()[before..].map(it => it.bristle)
+    for bristle in bristles.all {
+      expect sounded.count(it => it == bristle) == (if is_harvest { 1 } else { 2 })
+    }
+  }
+
+  expect tones_played().size >= 3 * 52 + 26
+}

@@ -8,7 +8,8 @@ test "a bristle is upright in the middle of its stream when it sounds" {
 }
 
 test "no bristle crosses a stream in silence" {
-  motion = Motion.swaying(each(0..32))
+  // The longest verse has six sways, and an encore can add two.
+  motion = Motion.swaying(each(0..256))
   (before, after) = (Pose(motion, 0.0), Pose(motion, 1.0))
   crossing = bristles.all.filter(bristle => Side.all.any(side => {
     (before.tip(bristle).x < stream_x(side)) != (after.tip(bristle).x < stream_x(side))

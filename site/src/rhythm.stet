@@ -51,6 +51,13 @@ pub fn touches(motion: Motion) -> List<Touch> {
   }
 }
 
+// In every sway, each bristle is played once on the way out and once on the way back.
+pub proof fn a_sway_plays_each_bristle_twice(bristle: Bristle, beat: Size) {
+  spec ahead_of_it = if bristle.side == :high { bristle.place } else { 12 - bristle.place }
+  spec is_due = beat % 32 == 1 + ahead_of_it or beat % 32 == 29 - ahead_of_it
+  claim touches(:swaying(beat)).count(it => it.bristle == bristle) == (if is_due { 1 } else { 0 })
+}
+
 fn water_touch(side: Side, beat: Size) -> Touch? {
   Touch { bristle: Bristle { side, place: try place_in_water(side, beat) }, delay: mid_beat }
 }
