@@ -23,6 +23,9 @@ pub data Partial { frequency: F64, level: F64, attack: F64, decay: F64 }
 // One bristle's sound, which begins `delay` of the way through its beat.
 pub data Tone { bristle: Bristle, delay: F64, partials: List<Partial> }
 
+// This is 24 decibels below a ripe note in a still current.
+const faintest = 0.008
+
 pub data Instrument { tuning: Tuning = :meadow, voice: Voice = :hum }
 pub Instrument is Json
 
@@ -30,6 +33,9 @@ pub Instrument is Json
 pub fn Instrument.tones(self, motion: Motion, verse: Verse, current: Current) -> List<Tone> {
   claim result.map(it => it.bristle) == rhythm.touches(motion).map(it => it.bristle)
   claim every i, touch in rhythm.touches(motion) { identical(result[i].delay, touch.delay) }
+  claim every tone in result {
+    tone.partials.size > 0 and tone.partials[0].level >= faintest
+  }
 
   rhythm.touches(motion).map(touch => {
     bristle = touch.bristle
@@ -40,12 +46,16 @@ pub fn Instrument.tones(self, motion: Motion, verse: Verse, current: Current) ->
 
 // A wider stream plucks harder, the long bristles carry the pulse, and the comb is gentlest of all.
 fn force(bristle: Bristle, motion: Motion, current: Current) -> F64 {
+  claim 0.5 <= result <= 1.5
+
   if motion is :combing(_) { return 0.5 }
   accent = if bristles.is_long(bristle.place) { 1.0 } else { 0.8 }
   accent * (1.0 + 0.18 * F64(favor(current, bristle.side)))
 }
 
 fn Instrument.partials(self, bristle: Bristle, ripeness: Ripeness, strength: F64) -> List<Partial> {
+  claim result.size > 0 and (if 0.5 <= strength <= 1.5 { result[0].level >= faintest })
+
   frequency = @tuning.frequency(bristle)
   tick = Partial {
     frequency: frequency * @voice.knock,

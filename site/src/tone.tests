@@ -49,6 +49,13 @@ test "the comb is softer than the weakest stream" {
     < first_sound(bristle, a_sway, current).level
 }
 
+test "the comb's whole run is heard, at over a third of a still stream's level" {
+  bristle = each(bristles.all)
+  current: Current = each(-2..=2)
+  expect first_sound(bristle, a_harvest, current).level
+    > first_sound(bristle, a_sway, 0).level / 3.0
+}
+
 test "the further right a bristle is drawn, the further right it's heard" {
   posed = Pose(:swaying(each(0..32)), 0.5)
   by_ear = bristles.all.sorted_by(bristle => Tone { bristle, delay: 0.5, partials: [] }.pan())
