@@ -1,44 +1,11 @@
 // Plays a verse on the page, and checks the samples that reach the speakers. Times are in seconds.
-const { sampleRate, wait, doze, interrupt, setHidden, recording } = window.rig;
-const beat = 0.27;
-const silence = 0.0001;
+import { beat, between, check, click, isStruck, level, peak, pitchOf, range, runChecks } from "./ear.js";
 
-async function click(label) {
-  [...document.querySelectorAll("button")].find(it => it.textContent.trim() === label).click();
-  await wait(0);
-}
+const { wait, doze, interrupt, setHidden, recording } = window.rig;
+const silence = 0.0001;
 
 const picture = () => document.querySelector(".crab-body").getAttribute("transform");
 const saved = () => JSON.parse(localStorage.getItem("garden")).harvests.at(-1).number;
-
-const range = (from, to) => Array.from({ length: to - from }, (_, i) => from + i);
-const between = (samples, from, to) => samples.subarray(from * sampleRate, to * sampleRate);
-const peak = samples => samples.reduce((most, it) => Math.max(most, Math.abs(it)), 0);
-
-// How loud one frequency is.
-function level(samples, frequency) {
-  let [x, y] = [0, 0];
-  for (const [i, sample] of samples.entries()) {
-    const tapered = sample * Math.sin((Math.PI * i) / samples.length) ** 2;
-    const angle = (2 * Math.PI * frequency * i) / sampleRate;
-    x += tapered * Math.cos(angle);
-    y += tapered * Math.sin(angle);
-  }
-  return (4 * Math.hypot(x, y)) / samples.length;
-}
-
-// In the Meadow tuning.
-function pitchOf(side, place) {
-  const step = (side === "low" ? 3 : 11) + Math.floor(place / 2) + 2 * (place % 2);
-  return 73.416 * 2 ** Math.floor(step / 5) * [1, 9 / 8, 5 / 4, 3 / 2, 5 / 3][step % 5];
-}
-
-// Whether this place on the high arm is struck at this time, going by the tick that starts its note.
-// The low arm's ticks are too near the pitch of ringing notes to be picked out.
-function isStruck(samples, place, time) {
-  const tick = from => level(between(samples, from, from + 0.02), 6 * pitchOf("high", place));
-  return tick(time) > 0.002 && tick(time) > 3 * tick(time - 0.02);
-}
 
 // The seeds in the picture, each with its pitch and the time when it first meets the water.
 function seedsDrawn() {
@@ -48,14 +15,6 @@ function seedsDrawn() {
     const turn = side === "low" ? 12 - place : place;
     return { side, pitch: pitchOf(side, place), time: (turn + 1.5) * beat };
   });
-}
-
-const results = [];
-
-function check(title, body) {
-  const failures = [];
-  body((holds, otherwise) => holds || failures.push(otherwise));
-  results.push({ title, failure: failures.join("; ") });
 }
 
 async function listenToAVerse() {
@@ -90,10 +49,11 @@ async function listenToAVerse() {
     }
   });
 
+  // The low arm's ticks are too near the pitch of ringing notes to be picked out.
   check("the high arm is played to the claw and back, in the middle of each beat", expect => {
     for (const place of range(0, 13)) {
-      expect(isStruck(both, place, (1.5 + place) * beat), `${place} is missed going out`);
-      expect(isStruck(both, place, (29.5 - place) * beat), `${place} is missed coming back`);
+      expect(isStruck(both, "high", place, (1.5 + place) * beat), `${place} is missed going out`);
+      expect(isStruck(both, "high", place, (29.5 - place) * beat), `${place} is missed coming back`);
     }
   });
 
@@ -111,7 +71,7 @@ async function listenToAVerse() {
 
   check("the comb runs down the high arm at three notes to a beat", expect => {
     for (const turn of range(0, 13)) {
-      expect(isStruck(both, 12 - turn, harvest + (5.3 + turn / 3) * beat), `${12 - turn} is missed`);
+      expect(isStruck(both, "high", 12 - turn, harvest + (5.3 + turn / 3) * beat), `${12 - turn} is missed`);
     }
   });
 
@@ -169,17 +129,4 @@ async function sleepForTenMinutes() {
   });
 }
 
-try {
-  // Nothing here needs the picture to be painted, which is slow.
-  document.body.style.display = "none";
-  await wait(0);
-  await listenToAVerse();
-  await takeAPhoneCall();
-  await leaveForAnHour();
-  await sleepForTenMinutes();
-} catch (error) {
-  results.push({ title: "the checks run to their end", failure: error.stack });
-}
-
-// The page's content policy may not allow a request, so listen.mjs reads this from Chromium's log.
-console.log(`results: ${encodeURIComponent(JSON.stringify(results))}`);
+await runChecks(listenToAVerse, takeAPhoneCall, leaveForAnHour, sleepForTenMinutes);
