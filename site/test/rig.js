@@ -85,11 +85,18 @@ window.rig = (() => {
     document.dispatchEvent(new Event("visibilitychange", { bubbles: true }));
   }
 
+  // This has to come before the sound is first switched on.
+  function omitEcho() {
+    ConvolverNode.prototype.connect = next => next;
+  }
+
+  const recordedTime = () => recorder.currentTime;
+
   // All that has reached the speakers since the sound was first switched on.
   async function recording() {
     const sound = await recorder.startRendering();
     return { left: sound.getChannelData(0), right: sound.getChannelData(1) };
   }
 
-  return { sampleRate, wait, doze, interrupt, setHidden, recording };
+  return { sampleRate, wait, doze, interrupt, setHidden, omitEcho, recordedTime, recording };
 })();
