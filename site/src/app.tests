@@ -1,5 +1,5 @@
 import test_tabs { becomes_true, css, wait }
-import ./helpers { bristles_with, comes_true, grown_garden, open_garden, open_saved }
+import ./helpers { bristles_with, comes_true, crab_drawn, grown_garden, open_garden, open_saved }
 
 with test_tabs
 
@@ -17,12 +17,12 @@ test "a paused crab keeps still, and goes on from where it was" {
   wait(2s)
   tab.click("Pause")
   wait(270ms)
-  stopped_at = tab.attribute(css(".crab-body"), "transform")
+  stopped_at = crab_drawn(tab)
   wait(1m)
-  expect tab.attribute(css(".crab-body"), "transform") == stopped_at
+  expect crab_drawn(tab) == stopped_at
   tab.click("Resume")
   wait(1s)
-  expect tab.attribute(css(".crab-body"), "transform") != stopped_at
+  expect crab_drawn(tab) != stopped_at
   expect tab.count(css(".cluster")) == 5
 }
 
