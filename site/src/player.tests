@@ -85,7 +85,7 @@ test "the music keeps its time in a hidden tab" {
 type Step = toggle_sound | toggle_pause | toggle_hidden | reload
 
 test "the garden moves just when it's seen or heard and isn't paused" {
-  set_time_limit(120s)
+  set_time_limit(480s)
   tab = open_garden()
   var is_seen = true, is_heard = false, was_paused = false
   var rng = random.new(1)

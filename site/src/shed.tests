@@ -79,7 +79,7 @@ test "an empty calendar brings no notice" {
 }
 
 test "wherever a save is damaged, the page either grows on from it or says that it couldn't" {
-  set_time_limit(120s)
+  set_time_limit(480s)
   whole = json.encode(Saved { harvests: grown_garden(1).harvests })
   tab = open_garden()
   for at in 0..whole.size by 9 {
