@@ -1,4 +1,5 @@
 // The garden's year. Each verse takes one month, and the first is sown in March.
+import json { Json }
 
 pub type VerseNumber = Int where it >= 1
 
@@ -52,9 +53,19 @@ const kinds: List<Text> = [
   "Hornpipe", "Vesper", "Canon", "Ballad", "Lilt", "Pavane", "Chorale",
 ]
 
+type Habit = Int where 0 <= it < habits.size
+type Kind = Int where 0 <= it < kinds.size
+
+// A name is saved as its words' places in those lists, so they mustn't be put in another order.
+pub data Name { habit: Habit, kind: Kind }
+pub Name is Json
+
+pub fn Name.text(self) -> Text { "{habits[@habit]} {kinds[@kind]}" }
+
 // A tune is named like a variety of vegetable, and keeps one word of its parent's name.
-pub fn variety(number: VerseNumber) -> Text {
-  "{habits[number / 2 % habits.size]} {kinds[(number - 1) / 2 % kinds.size]}"
+pub fn variety(number: VerseNumber) -> Name {
+  Name { habit: number / 2 % habits.size, kind: (number - 1) / 2 % kinds.size }
 }
 
-expect [variety(1), variety(2), variety(3)] == ["Early Murmur", "Pale Murmur", "Pale Lullaby"]
+expect [variety(1).text(), variety(2).text(), variety(3).text()]
+  == ["Early Murmur", "Pale Murmur", "Pale Lullaby"]

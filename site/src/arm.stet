@@ -41,6 +41,16 @@ pub Arm is Json
 
 fn seed(place: Place, ripeness: Ripeness) -> Colony { Colony { place, source: place, ripeness } }
 
+// Whether a harvest could have had these places on an arm: its seeds, and then at least one sprout.
+pub fn is_crop(places: [Place], seed_count: SeedCount) -> Bool {
+  places.size > seed_count
+    and (every i in 0..places.size { every j in 0..i { places[i] != places[j] } })
+    and (every i in seed_count..places.size {
+      any j in 0..seed_count { are_neighbors(places[i], places[j]) }
+    })
+    and bristles.places.any(fallow => not places.has(fallow))
+}
+
 // An arm from a new packet. Its seeds are spaced out and have a head start, so that there's a tune
 // to hear at once.
 pub fn Arm.new(seed_count: SeedCount, luck: Size) -> Arm {
@@ -53,6 +63,9 @@ pub fn Arm.new(seed_count: SeedCount, luck: Size) -> Arm {
 }
 
 pub fn Arm.sprout_count(self) -> Int { @colonies.size - @seed_count }
+
+// The oldest comes first.
+pub fn Arm.places(self) -> List<Place> { @colonies.map(colony => colony.place) }
 
 pub fn Arm.has(self, place: Place) -> Bool { @colonies.any(colony => colony.place == place) }
 

@@ -87,7 +87,7 @@ view Month(number: VerseNumber) {
     <span class="month">{almanac.month(number).first_bytes(3)}</span>
     if @sown is some(sown) {
       <span class="variety">
-        <b>{almanac.variety(number)}</b>
+        <b>{sown.name().text()}</b>
         <small>
           if number == 1 { "No. 1, from the packet" } else { "No. {number}, from No. {number - 1}" }
         </small>

@@ -1,7 +1,6 @@
 // The front of the packet: its title, the living picture, and the controls.
 import icons { Icon }
 import ./advice
-import ./almanac
 import ./player
 import ./scene { Scene }
 
@@ -19,7 +18,7 @@ pub view Front() {
           <span>"High arm"<Icon name={icons.arrow_right}/></span>
         </button>
       </div>
-      <h2 class="ribbon">"No. {player.heard.number} · {almanac.variety(player.heard.number)}"</h2>
+      <h2 class="ribbon">"No. {player.heard.number} · {player.heard.name().text()}"</h2>
       <p class="progress">{advice.progress(player.motion, player.heard, player.verse)}</p>
       <Controls/>
     </div>

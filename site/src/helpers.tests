@@ -6,6 +6,7 @@ import ./bristles { Bristle }
 import ./garden { Garden }
 import ./speaker { Speaker }
 import ./tone { Tone }
+import ./tune { Tune }
 
 pub data FakeSpeaker { works: Bool = true }
 
@@ -63,3 +64,18 @@ pub fn comes_true(condition: fn() -> Bool) -> Bool {
 
   false
 }
+
+// A tune as it would be read from the tin, if it can be.
+pub fn read_tune(low: [Int], high: [Int], habit: Int = 0) -> Tune? {
+  name = "\{\"habit\":{habit},\"kind\":0}"
+  json.try_decode<Tune>(
+    "\{\"name\":{name},\"low\":{json.encode(low)},\"high\":{json.encode(high)}}",
+  )
+}
+
+pub fn tune_on(low: [Int], high: [Int], habit: Int = 0) -> Tune {
+  read_tune(low, high, habit) else panic("no harvest is like that")
+}
+
+// The tunes of a garden's first harvests.
+pub fn grown_tunes(count: Int) -> List<Tune> { grown_garden(count).harvests.map(it => Tune.of(it)) }

@@ -122,7 +122,7 @@ test "a tab that was left behind doesn't erase an hour's calendar" {
   open_saved(grown_garden(90)).close()
   left_behind.click("Resume")
   wait(36s)
-  expect open_garden().texts(css(".ribbon")) == ["No. 91 · {almanac.variety(91)}"]
+  expect open_garden().texts(css(".ribbon")) == ["No. 91 · {almanac.variety(91).text()}"]
 }
 
 test "a garden that was dug up isn't brought back by another tab" {

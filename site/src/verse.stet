@@ -1,6 +1,6 @@
 // A verse is the tune that grows on both arms, from one harvest to the next.
 import json { Json }
-import ./almanac { VerseNumber }
+import ./almanac { Name, VerseNumber }
 import ./arm { Arm, Ripeness }
 import ./bristles { Bristle, Side, are_neighbors }
 import ./current { Current, share }
@@ -19,6 +19,8 @@ pub fn Verse.first(luck: Size) -> Verse {
   Verse { number: 1, low: Arm(2, luck), high: Arm(3, luck / 9) }
 }
 
+pub fn Verse.name(self) -> Name { almanac.variety(@number) }
+
 pub fn Verse.arm(self, side: Side) -> read Arm {
   if side == :low { @low } else { @high }
 }
@@ -31,6 +33,8 @@ pub fn Verse.note_count(self) -> Int { @low.colonies.size + @high.colonies.size 
 
 pub fn Verse.sprout_count(self) -> Int { @low.sprout_count() + @high.sprout_count() }
 
+pub fn Verse.has_new_notes(self) -> Bool { @low.sprout_count() >= 1 and @high.sprout_count() >= 1 }
+
 // Whether there's something new on each arm, and every note has ripened enough to be heard.
 pub fn Verse.is_ready(self) -> Bool {
   claim result == every side: Side {
@@ -38,7 +42,7 @@ pub fn Verse.is_ready(self) -> Bool {
       and every note in @arm(side).colonies { note.ripeness >= arm.ripe }
   }
 
-  @low.sprout_count() >= 1 and @high.sprout_count() >= 1 and @low.is_ripe() and @high.is_ripe()
+  @has_new_notes() and @low.is_ripe() and @high.is_ripe()
 }
 
 pub fn Verse.feed(edit self, bristle: Bristle, ration: Ripeness) {
