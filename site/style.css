@@ -72,6 +72,20 @@ main {
   border: 4px double var(--sea);
 }
 
+.back header { display: flex; align-items: center; gap: 0.5rem; margin-bottom: 0.35rem }
+
+.back h2 {
+  flex: 1;
+  margin: 0;
+  color: var(--red);
+  font: 700 max(4.2cqi, 1rem) / 1.1 var(--font-heading);
+  letter-spacing: 0.04em;
+  text-transform: uppercase;
+}
+
+.notice { display: flex; align-items: center; gap: 0.6rem; margin-bottom: 0.5rem }
+.notice p { flex: 1; color: var(--red); font-size: 0.9rem; line-height: 1.22 }
+
 :where(button:not(.primary, .danger)), select {
   border: 1px solid var(--faded);
   background-color: transparent;

@@ -1,10 +1,12 @@
 // A seed packet, with the garden on its front and the planting calendar on its back.
 import widgets/dialog
+import widgets/toasts
 import widgets/tooltips
 import ./back { Back }
 import ./front { Front }
 import ./player
 import ./shed
+import ./shelf
 import ./speaker { Speaker, WebAudio }
 
 with Speaker = WebAudio {}
@@ -18,6 +20,7 @@ claim never uses Storage.set except [
   shed.replace_harvests,
   shed.choose_tuning,
   shed.choose_voice,
+  shelf.keep,
 ]
 
 // Only the beat gives the speaker a tone.
@@ -28,6 +31,7 @@ view Page() {
     <Front/>
     <Back/>
     <dialog.ConfirmDialog/>
+    <toasts.ToastList/>
     <tooltips.Tooltips/>
   </main>
 }

@@ -44,7 +44,9 @@ fn seed(place: Place, ripeness: Ripeness) -> Colony { Colony { place, source: pl
 // Whether a harvest could have had these places on an arm: its seeds, and then at least one sprout.
 pub fn is_crop(places: [Place], seed_count: SeedCount) -> Bool {
   places.size > seed_count
-    and (every i in 0..places.size { every j in 0..i { places[i] != places[j] } })
+    and (every i in 0..places.size {
+      every j in 0..i { places[i] != places[j] }
+    })
     and (every i in seed_count..places.size {
       any j in 0..seed_count { are_neighbors(places[i], places[j]) }
     })

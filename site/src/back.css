@@ -1,6 +1,3 @@
-.notice { display: flex; align-items: center; gap: 0.6rem; margin-bottom: 0.5rem }
-.notice p { flex: 1; color: var(--red); font-size: 0.9rem; line-height: 1.22 }
-
 dl {
   display: grid;
   grid-template-columns: repeat(auto-fit, minmax(9rem, 1fr));

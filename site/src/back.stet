@@ -4,6 +4,7 @@ import ./calendar { Calendar }
 import ./player
 import ./shed
 import ./tone { Voice }
+import ./tunes { SeedTin }
 import ./tuning { Tuning }
 
 action ask_to_sow_afresh() {
@@ -39,6 +40,7 @@ pub view Back() {
       <DamageNotice/>
       if player.is_supplanted { <Supplanted/> }
       <Calendar/>
+      <SeedTin/>
       <Directions/>
       <footer>
         <InstrumentChoices/>

@@ -1,15 +1,4 @@
-header { display: flex; align-items: center; gap: 0.5rem; margin-bottom: 0.35rem }
-
-h2 {
-  flex: 1;
-  margin: 0;
-  color: var(--red);
-  font: 700 max(4.2cqi, 1rem) / 1.1 var(--font-heading);
-  letter-spacing: 0.04em;
-  text-transform: uppercase;
-}
-
-.headings, li { display: grid; grid-template-columns: 2.9rem 8.4rem 1fr 2rem; align-items: center }
+.headings, li { display: grid; grid-template-columns: 2.9rem 8.4rem 1fr 5rem; align-items: center }
 
 .headings {
   padding: 0.15rem 0;
@@ -74,8 +63,9 @@ circle { stroke: var(--crop-ink); stroke-width: 1.2 }
 .missed { fill: var(--crop-ink); background: var(--faded) }
 .growing { fill: var(--unripe); stroke: var(--ink); background: var(--unripe) }
 
+.buttons { display: flex; grid-area: 1 / 4; align-items: center; gap: 0.2rem }
+
 .encore {
-  grid-area: 1 / 4;
   width: 1.6rem;
   height: 1.6rem;
   min-height: 0;
@@ -111,7 +101,7 @@ circle { stroke: var(--crop-ink); stroke-width: 1.2 }
 }
 
 @container (width < 480px) {
-  .headings, li { grid-template-columns: 2.1rem 6.6rem 1fr 1.6rem }
+  .headings, li { grid-template-columns: 2.1rem 6.6rem 1fr 5rem }
   .headings { font-size: 0.56rem; letter-spacing: 0 }
   .variety { font-size: 0.74rem }
   .variety small, .month { font-size: 0.64rem }

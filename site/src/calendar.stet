@@ -4,7 +4,10 @@ import icons { Icon }
 import page
 import ./almanac { VerseNumber }
 import ./bristles { Place, Side }
+import ./dots { across }
 import ./player
+import ./tune { Tune }
+import ./tunes { KeepButton }
 import ./verse { Verse }
 
 pub view Calendar() {
@@ -21,7 +24,7 @@ pub view Calendar() {
   task keep_keyboard_place {
     restart on @this_year
 
-    if @turned_to is none and @came_by_keyboard and is_encore_focused() { turn_to(@this_year - 1) }
+    if @turned_to is none and @came_by_keyboard and is_row_focused() { turn_to(@this_year - 1) }
   }
 
   // A new packet takes away the year that the calendar was turned to, so it follows again.
@@ -62,7 +65,7 @@ pub view Calendar() {
   </div>
   <ol
     aria-label="The verses of year {@year}"
-    on.focusin={@came_by_keyboard = page.exists(".encore:focus-visible")}
+    on.focusin={@came_by_keyboard = page.exists(".buttons > :focus-visible")}
     on.keydown={if event.key is "Enter" | " " { @came_by_keyboard = true }}
   >
     for number in almanac.page_of(@year) { <Month number={number}/> }
@@ -75,8 +78,8 @@ pub view Calendar() {
   </p>
 }
 
-fn is_encore_focused() -> Bool {
-  Window.find(".encore", "").any(((_, has_focus)) => has_focus)
+fn is_row_focused() -> Bool {
+  Window.find(".buttons > *", "").any(((_, has_focus)) => has_focus)
 }
 
 view Month(number: VerseNumber) {
@@ -98,7 +101,12 @@ view Month(number: VerseNumber) {
       >
         for side in Side.all { <Bed sown={sown} child={@child} side={side}/> }
       </svg>
-      if @child is not none { <EncoreButton harvest={sown}/> }
+      if @child is not none {
+        <span class="buttons">
+          <EncoreButton harvest={sown}/>
+          <KeepButton wanted={Tune.of(sown)} title="No. {number}"/>
+        </span>
+      }
     }
   </li>
 }
@@ -153,10 +161,4 @@ type Fate = growing | missed | eaten
 fn fate(child: Verse?, side: Side, place: Place) -> Fate {
   next = child else return :growing
   if next.arm(side).colonies.any(colony => colony.source == place) { :missed } else { :eaten }
-}
-
-// A percentage of the row's width. As in the picture, the elbows are in the middle.
-fn across(side: Side, place: Place) -> F64 {
-  from_middle = 4.5 + 3.5 * F64(place)
-  if side == :low { 50.0 - from_middle } else { 50.0 + from_middle }
 }

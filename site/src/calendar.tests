@@ -5,14 +5,9 @@ import ./speaker { Speaker }
 
 with test_tabs, Speaker = FakeSpeaker {}
 
-expect (across(:low, 12), across(:low, 0), across(:high, 0), across(:high, 12))
-  == (3.5, 45.5, 54.5, 96.5)
-
 // The bristles that a row of the calendar has such a mark for, going by one of its attributes.
 fn marked(tab: BrowserTab, row: Int, mark: Str, attribute: Str = "cx") -> List<Bristle> {
-  bristles.all.filter(it => {
-    tab.count(css("li:nth-child({row}) {mark}[{attribute}='{across(it.side, it.place)}%']")) > 0
-  })
+  helpers.marked_at(tab, "ol > li:nth-child({row}) {mark}", attribute)
 }
 
 test "the calendar shows what grew on the arms, and traces the next verse to what was missed" {
@@ -65,7 +60,7 @@ test "a ▷ that was reached by the Tab key keeps the calendar on its year" {
   set_time_limit(240s)
   tab = open_saved(grown_garden(11))
   tab.focus("Pause")
-  for _ in 1..=5 { tab.press("tab") }
+  for _ in 1..=9 { tab.press("tab") }
   expect tab.is_focused(role(:button, "Hear No. 5 again"))
   wait_for_harvest(tab, 12)
   expect tab.texts(css(".year")) == ["Year 1"]

@@ -1,12 +1,11 @@
 import random
 import ./almanac { Season }
+import ./helpers { notes_of }
 
 const beats_in_an_hour = 13_334
 
 expect rhythm.beat_length * beats_in_an_hour >= 1h
 expect rhythm.beat_length * (longest_growth + rhythm.harvest_beats) < 1m
-
-fn notes_of(verse: Verse) -> List<Bristle> { bristles.all.filter(it => verse.ripeness(it) > 0) }
 
 // Leaves a garden for an hour, with each of these currents in turn for a few seconds.
 fn after_an_hour(seed: Size, currents: [Current]) -> Garden {

@@ -3,10 +3,12 @@ import json
 import random
 import test_tabs { BrowserTab, css, open_tab, wait }
 import ./bristles { Bristle }
+import ./dots
 import ./garden { Garden }
 import ./speaker { Speaker }
 import ./tone { Tone }
 import ./tune { Tune }
+import ./verse { Verse }
 
 pub data FakeSpeaker { works: Bool = true }
 
@@ -69,7 +71,7 @@ pub fn comes_true(condition: fn() -> Bool) -> Bool {
 pub fn read_tune(low: [Int], high: [Int], habit: Int = 0) -> Tune? {
   name = "\{\"habit\":{habit},\"kind\":0}"
   json.try_decode<Tune>(
-    "\{\"name\":{name},\"low\":{json.encode(low)},\"high\":{json.encode(high)}}",
+    "\{\"name\":{name},\"low\":{json.encode(low)},\"high\":{json.encode(high)}}"
   )
 }
 
@@ -79,3 +81,24 @@ pub fn tune_on(low: [Int], high: [Int], habit: Int = 0) -> Tune {
 
 // The tunes of a garden's first harvests.
 pub fn grown_tunes(count: Int) -> List<Tune> { grown_garden(count).harvests.map(it => Tune.of(it)) }
+
+// Saves a tin that lists these tunes, as another tab would.
+pub fn fill_tin(tab: BrowserTab, tunes: [Tune]) {
+  tab.store(:unsent, "tin", "\{\"tunes\":{json.encode(tunes)}}")
+}
+
+pub fn tin_names(tab: BrowserTab) -> List<Text> { tab.texts(css(".tin .name")) }
+
+// The bristles that the marks with this selector stand for, going by one of their attributes.
+pub fn marked_at(tab: BrowserTab, selector: Str, attribute: Str = "cx") -> List<Bristle> {
+  bristles.all.filter(it => {
+    tab.count(css("{selector}[{attribute}='{dots.across(it.side, it.place)}%']")) > 0
+  })
+}
+
+// The dots in a row of the tin, counting from 1.
+pub fn tin_dots(tab: BrowserTab, row: Int) -> List<Bristle> {
+  marked_at(tab, ".tin li:nth-child({row}) .note")
+}
+
+pub fn notes_of(verse: Verse) -> List<Bristle> { bristles.all.filter(it => verse.ripeness(it) > 0) }

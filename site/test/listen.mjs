@@ -9,7 +9,7 @@ import { tmpdir } from "node:os";
 import { extname, join } from "node:path";
 import { createInterface } from "node:readline";
 
-const suites = ["/checks.js", "/notes.js"];
+const suites = process.argv.length > 2 ? process.argv.slice(2) : ["/checks.js", "/notes.js"];
 const ownFiles = ["/rig.js", "/ear.js", ...suites];
 const timeLimit = 300_000;
 const types = { ".html": "text/html", ".js": "text/javascript", ".css": "text/css" };
