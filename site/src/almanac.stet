@@ -69,3 +69,19 @@ pub fn variety(number: VerseNumber) -> Name {
 
 expect [variety(1).text(), variety(2).text(), variety(3).text()]
   == ["Early Murmur", "Pale Murmur", "Pale Lullaby"]
+
+// What a verse with this number is called, if this is its parent's name.
+pub fn Name.passed_on(self, number: VerseNumber) -> Name {
+  claim (result.habit == @habit) != (result.kind == @kind)
+
+  if number % 2 == 0 {
+    Name { ..self, habit: (@habit + 1) % habits.size }
+  } else {
+    Name { ..self, kind: (@kind + 1) % kinds.size }
+  }
+}
+
+pub proof fn varieties_are_passed_on(parent: VerseNumber, child: VerseNumber) {
+  require child == parent + 1
+  claim variety(child) == variety(parent).passed_on(child)
+}

@@ -64,6 +64,23 @@ pub fn Arm.new(seed_count: SeedCount, luck: Size) -> Arm {
   Arm { colonies, seed_count, fallow: 5 }
 }
 
+// An arm with a colony of this ripeness at each of a crop's places, and nowhere else.
+pub fn Arm.sown(places: [Place], seed_count: SeedCount, ripeness: Ripeness) -> Arm {
+  require is_crop(places, seed_count) and ripeness >= speck
+  claim result.seed_count == seed_count and result.places() == places
+  claim every colony in result.colonies { colony.ripeness == ripeness }
+
+  colonies =
+    places.map(place => Colony { place, source: seed_for(place, places[..seed_count]), ripeness })
+  fallow = bristles.places.first_where(place => not places.has(place)) else panic("it's all sown")
+  Arm { colonies, seed_count, fallow }
+}
+
+fn seed_for(place: Place, seeds: [Place]) -> Place {
+  if seeds.has(place) { return place }
+  seeds.first_where(it => are_neighbors(place, it)) else panic("it's next to no seed")
+}
+
 pub fn Arm.sprout_count(self) -> Int { @colonies.size - @seed_count }
 
 // The oldest comes first.

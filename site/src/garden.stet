@@ -3,6 +3,7 @@ import ./arm { Arm }
 import ./bristles { Bristle, Place, Side }
 import ./current { Current, least_ration, ration }
 import ./rhythm { Motion, stroke, sway }
+import ./tune { Tune }
 import ./verse { Verse }
 
 // The seeds are heard alone for a sway. Then specks spread at each of the crab's next four turns.
@@ -10,6 +11,7 @@ const first_spread = 2 * stroke - 2
 pub const spreading_ends = 5 * stroke
 
 const longest_growth = 6 * sway
+const sown_growth = 4 * sway
 
 // Ten of the garden's years, which is more than an hour.
 pub const harvests_kept = 120
@@ -19,23 +21,26 @@ pub type Garden {
   pub readonly verse: Verse,
   pub readonly harvests: List<Verse>,
   pub readonly motion: Motion,
+  // The tune from the tin that the next harvest will make way for.
+  pub readonly waiting: Tune? = none,
 }
-  // Every verse descends from the last harvest, and was ready when it was harvested itself.
+  // Every verse that isn't sown descends from the last harvest, and each was ready when it was
+  // harvested itself.
   claim every harvest in @harvests { harvest.is_ready() }
-  claim every i in 1..@harvests.size { @harvests[i].descends_from(@harvests[i - 1]) }
-  claim if @harvests.size > 0 { @verse.descends_from(@harvests[@harvests.size - 1]) }
+  claim every i in 1..@harvests.size { @harvests[i].follows(@harvests[i - 1]) }
+  claim if @harvests.size > 0 { @verse.follows(@harvests[@harvests.size - 1]) }
   claim @harvests.size <= harvests_kept
   // Neither growing nor combing can go on for ever, so the next harvest always comes.
   claim if @motion is :swaying(beat) { beat < longest_growth and is_on_schedule(@verse, beat) }
   claim if @motion is :combing(beat) {
-    beat < rhythm.harvest_beats and @harvests.size > 0 and @verse.sprout_count() == 0
+    beat < rhythm.harvest_beats and @harvests.size > 0 and is_on_schedule(@verse, 0)
   }
 
-// Whether each of these verses was ready to eat, and descends from the one before it.
+// Whether each of these verses was ready to eat, and follows the one before it.
 fn is_lineage(harvests: [Verse]) -> Bool {
   for i, harvest in harvests {
     if not harvest.is_ready() { return false }
-    if i > 0 and not harvest.descends_from(harvests[i - 1]) { return false }
+    if i > 0 and not harvest.follows(harvests[i - 1]) { return false }
   }
 
   true
@@ -43,34 +48,42 @@ fn is_lineage(harvests: [Verse]) -> Bool {
 
 // How far a verse must have come by this beat, however mean the current has been.
 spec fn is_on_schedule(verse: Verse, beat: Size) -> Bool {
-  (if beat < first_spread {
+  all_there_by = if verse.is_sown() { 0 } else { spreading_ends }
+  (if verse.is_sown() {
+    beat < sown_growth and verse.has_new_notes()
+  } else if beat < first_spread {
     verse.sprout_count() == 0
   } else {
-    verse.low.sprout_count() >= 1 and verse.high.sprout_count() >= 1
+    verse.has_new_notes()
   })
-    and has_been_fed(verse.low, :low, beat)
-    and has_been_fed(verse.high, :high, beat)
+    and has_been_fed(verse.low, :low, all_there_by, beat)
+    and has_been_fed(verse.high, :high, all_there_by, beat)
 }
 
-spec fn has_been_fed(fed: Arm, side: Side, beat: Size) -> Bool {
+spec fn has_been_fed(fed: Arm, side: Side, since: Size, beat: Size) -> Bool {
   every colony in fed.colonies {
-    colony.ripeness >= min(arm.ripe, least_ration * meals_since_spreading(side, colony.place, beat))
+    colony.ripeness >= min(arm.ripe, least_ration * meals(side, colony.place, since, beat))
   }
 }
 
-spec fn meals_since_spreading(side: Side, place: Place, beat: Size) -> Int {
+spec fn meals(side: Side, place: Place, since: Size, beat: Size) -> Int {
   this_stroke = if beat % stroke >= rhythm.turn_in_water(side, place, beat) { 1 } else { 0 }
-  beat / stroke - spreading_ends / stroke + this_stroke
+  beat / stroke - since / stroke + this_stroke
 }
 
 pub fn Garden.new(luck: Size) -> Garden {
   Garden { verse: Verse.first(luck), harvests: [], motion: :swaying(0) }
 }
 
-// Grows on from the leftovers of saved harvests. It's none if no garden could have left them.
-pub fn Garden.resume(take harvests: List<Verse>) -> Garden? {
+// Grows on from the leftovers of saved harvests, or from the tune that was sown after them. It's
+// none if no garden could have left them.
+pub fn Garden.resume(take harvests: List<Verse>, sown: Tune? = none) -> Garden? {
   claim if result is some(resumed) {
-    resumed.harvests == old harvests and resumed.verse.sprout_count() == 0
+    resumed.harvests == old harvests
+      and resumed.verse.sown_tune() == sown
+      and resumed.waiting is none
+      and (sown is not none or resumed.verse.sprout_count() == 0)
+      and every bristle: Bristle { resumed.verse.ripeness(bristle) <= arm.speck }
   }
 
   if harvests.size > harvests_kept or not is_lineage(harvests) { return none }
@@ -78,12 +91,21 @@ pub fn Garden.resume(take harvests: List<Verse>) -> Garden? {
 
   // No garden lives this long, and counting on from here could overflow.
   if last.number > Int.max_value() / 2 { return none }
-  Garden { verse: last.next(), harvests, motion: :swaying(0) }
+  Garden { verse: last.successor(sown), harvests, motion: :swaying(0) }
 }
 
 pub proof fn any_real_record_is_resumed(garden: Garden) {
   require garden.harvests.size > 0 and garden.verse.number < 1_000_000_000_000
-  claim if Garden.resume(garden.harvests) returns resumed { resumed is not none }
+  claim if Garden.resume(garden.harvests, sown: garden.verse.sown_tune()) returns resumed {
+    resumed is not none
+  }
+}
+
+// Has this tune wait for the next harvest, in place of any other.
+pub fn Garden.sow(edit self, take wanted: Tune?) {
+  claim self == Garden { ..old self, waiting: old wanted }
+
+  @waiting = wanted
 }
 
 // Moves on by one beat.
@@ -94,9 +116,10 @@ pub fn Garden.advance(edit self, current: Current, luck: Size) {
     :combing(beat) => @motion == :combing(beat + 1) or @motion == :swaying(0)
   }
 
-  // The crab eats at the first end of a sway, from its third on, that finds the verse ready. It
-  // never leaves a harvest unfinished.
+  // The crab eats at the first end of a sway, from its third on, that finds the verse ready, and
+  // a sown verse after exactly four sways. It never leaves a harvest unfinished.
   claim match old @motion {
+    :swaying(beat) if old @verse.is_sown() => (@motion == :combing(0)) == (beat + 1 == 4 * sway)
     :swaying(beat) => (@motion == :combing(0))
       == (beat + 1 >= 3 * sway and (beat + 1) % sway == 0 and old @verse.is_ready())
     :combing(beat) =>
@@ -106,11 +129,18 @@ pub fn Garden.advance(edit self, current: Current, luck: Size) {
   // Only a harvest changes the record, and what it records is the verse that was growing.
   claim if @motion == :combing(0) {
     @harvests.last() == old @verse
-      and @verse == old @verse.next()
+      and @verse == (old @verse).successor(old @waiting)
       and @harvests.size == min(old @harvests.size + 1, harvests_kept)
       and @harvests == (old @harvests)[old @harvests.size + 1 - @harvests.size..] + [old @verse]
   } else {
     @harvests == old @harvests
+  }
+
+  // A tune waits until a harvest begins. It's then sown, once, and grows on just its own bristles.
+  claim if @motion == :combing(0) {
+    @verse.sown_tune() == old @waiting and @waiting is none
+  } else {
+    @verse.sown_tune() == old @verse.sown_tune() and @waiting == old @waiting
   }
 
   // Each arm is fed by its own stream, which the current strengthens or weakens.
@@ -121,7 +151,10 @@ pub fn Garden.advance(edit self, current: Current, luck: Size) {
 
   // If the current is held for a whole verse, each arm is harvested with its share of the sprouts.
   claim if (old self).has_kept_pace(current) {
-    @has_kept_pace(current) and (if @motion == :combing(0) { (old @verse).has_its_shares(current) })
+    @has_kept_pace(current)
+      and (if @motion == :combing(0) and not old @verse.is_sown() {
+        (old @verse).has_its_shares(current)
+      })
   }
 
   match @motion {
@@ -163,10 +196,11 @@ spec fn is_fed(before: Arm, after: Arm, in_water: Place?, steps_toward: Int) -> 
     }
 }
 
-// Whether the verse has the sprouts that it would if the current had been this all along.
+// Whether the verse has the sprouts that it would if the current had been this all along. A sown
+// verse is due none.
 spec fn Garden.has_kept_pace(self, current: Current) -> Bool {
   turns = if @motion is :swaying(beat) { max(beat + stroke - first_spread, 0) / stroke } else { 0 }
-  @verse.has_its_shares_up_to(current, turns)
+  @verse.is_sown() or @verse.has_its_shares_up_to(current, turns)
 }
 
 pub proof fn a_verse_begins_on_pace(garden: Garden, current: Current) {
@@ -176,6 +210,7 @@ pub proof fn a_verse_begins_on_pace(garden: Garden, current: Current) {
 
 // The crab waits until no more can sprout and all is ripe, and then it finishes the phrase.
 fn is_at_fullest(verse: Verse, beat: Size) -> Bool {
+  if verse.is_sown() { return beat == sown_growth }
   beat > spreading_ends and beat % sway == 0 and verse.is_ready()
 }
 
@@ -186,7 +221,7 @@ pub fn is_spreading_beat(beat: Size) -> Bool {
 fn grow(edit verse: Verse, beat: Size, current: Current, luck: Size) {
   feed(edit verse, :low, beat, ration(current, :low, luck))
   feed(edit verse, :high, beat, ration(current, :high, luck / 5))
-  if is_spreading_beat(beat) { verse.spread(current, luck) }
+  if is_spreading_beat(beat) and not verse.is_sown() { verse.spread(current, luck) }
 }
 
 fn feed(edit verse: Verse, side: Side, beat: Size, amount: arm.Ripeness) {
@@ -199,7 +234,8 @@ fn Garden.harvest(edit self) {
 
   if @harvests.size == harvests_kept { _ = @harvests.remove(0) }
   @harvests.push(@verse)
-  @verse = @verse.next()
+  @verse = @verse.successor(@waiting)
+  @waiting = none
   @motion = :combing(0)
 }
 

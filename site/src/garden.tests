@@ -1,6 +1,6 @@
 import random
 import ./almanac { Season }
-import ./helpers { notes_of }
+import ./helpers { grown_garden, grown_tunes, notes_of, tune_on }
 
 const beats_in_an_hour = 13_334
 
@@ -86,4 +86,73 @@ test "every steady current bears the crop that README.md gives, in every season"
   }
 
   expect seasons_in_full.size == 4
+}
+
+// Moves on until the next harvest begins, and returns how many beats that took.
+fn grow_to_harvest(edit garden: Garden, current: Current, edit rng: random.Rng) -> Int {
+  var beats = 0
+  loop {
+    garden.advance(current, rng.below(1_000_000))
+    beats += 1
+    if garden.motion == :combing(0) { return beats }
+  }
+}
+
+fn places_of(verse: Verse) -> (List<Place>, List<Place>) {
+  (verse.low.places(), verse.high.places())
+}
+
+test "a sown tune grows on its own bristles for four sways, in any season and current" {
+  current: Current = each(-2..=2)
+  var garden = grown_garden(each(0, 3, 9)), rng = random.new(1)
+  kept = tune_on([0, 6, 1], [2, 6, 10, 3, 4, 12, 7], habit: 2)
+  garden.sow(kept)
+  _ = grow_to_harvest(edit garden, current, edit rng)
+  expect notes_of(garden.verse).map(it => Int(garden.verse.ripeness(it))) == List.filled(10, 5)
+  expect grow_to_harvest(edit garden, current, edit rng) == 22 + 128
+  harvest = garden.heard()
+  expect places_of(harvest) == (kept.low, kept.high) and harvest.name().text() == "Dwarf Murmur"
+  expect harvest.is_ready() and garden.verse.descends_from(harvest)
+}
+
+test "of a sown tune's full notes, the comb misses those that first grew last" {
+  var garden = grown_garden(1), rng = random.new(1)
+  garden.sow(tune_on([6, 0, 8, 1], [10, 2, 6, 12, 3, 4]))
+  for _ in 0..2 { _ = grow_to_harvest(edit garden, 0, edit rng) }
+  expect places_of(garden.verse) == ([8, 1], [12, 3, 4])
+  expect (garden.verse.low.fallow, garden.verse.high.fallow) == (6, 10)
+}
+
+test "a sown tune's name is passed down a word at a time, and comes round the lists' ends" {
+  var garden = grown_garden(1), rng = random.new(1)
+  garden.sow(tune_on([0, 6, 1], [2, 6, 10, 3], habit: 18))
+  for _ in 0..5 { _ = grow_to_harvest(edit garden, 0, edit rng) }
+  expect garden.harvests[1..].map(it => it.name().text())
+    == ["Pale Murmur", "Wild Murmur", "Early Murmur", "Early Lullaby", "Pale Lullaby"]
+}
+
+test "however tunes are sown and canceled, each verse is the one that waited or the last one's child" {
+  var rng = random.new(each(1..=3)), garden = Garden(1)
+  tunes = grown_tunes(12)
+  var waiting: Tune? = none
+  for _ in 0..beats_in_an_hour {
+    if rng.below(60) == 0 {
+      waiting = copy tunes.get(rng.below(20))
+      garden.sow(waiting)
+    }
+
+    garden.advance(Current(rng.below(5) - 2), rng.below(1_000_000))
+    if garden.motion != :combing(0) { continue }
+    notes = notes_of(garden.verse)
+    if waiting.take() is some(kept) {
+      expect notes == bristles.all.filter(it => kept.has(it)) and garden.verse.name() == kept.name
+    } else {
+      expect notes.size == 5 and notes.all(it => garden.heard().ripeness(it) >= 70)
+    }
+
+    resumed = Garden.resume(garden.harvests, sown: garden.verse.sown_tune())
+    expect resumed?.verse == garden.verse
+  }
+
+  expect garden.harvests.size >= 60 and 20 < garden.harvests.count(it => it.is_sown()) < 70
 }

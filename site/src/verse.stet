@@ -4,11 +4,21 @@ import ./almanac { Name, VerseNumber }
 import ./arm { Arm, Ripeness }
 import ./bristles { Bristle, Side, are_neighbors }
 import ./current { Current, share }
+import ./tune { Tune }
 
 pub const fewest_notes = 5
 pub const most_notes = 10
 
-pub type Verse { pub readonly number: VerseNumber, pub readonly low: Arm, pub readonly high: Arm }
+// A verse is named for its number, unless it was sown from the tin or descends from one that was.
+pub type GivenName = sown(Name) | inherited(Name)
+pub GivenName is Json
+
+pub type Verse {
+  pub readonly number: VerseNumber,
+  pub readonly low: Arm,
+  pub readonly high: Arm,
+  given_name: GivenName? = none,
+}
   claim @low.seed_count == 2 and @high.seed_count == 3
   // The garden never starves, and it never clogs.
   claim fewest_notes <= @low.colonies.size + @high.colonies.size <= most_notes
@@ -19,7 +29,37 @@ pub fn Verse.first(luck: Size) -> Verse {
   Verse { number: 1, low: Arm(2, luck), high: Arm(3, luck / 9) }
 }
 
-pub fn Verse.name(self) -> Name { almanac.variety(@number) }
+// A verse with a colony of this ripeness on each of a tune's bristles.
+pub fn Verse.sown(kept: Tune, number: VerseNumber, ripeness: Ripeness) -> Verse {
+  require ripeness >= arm.speck
+  claim result.number == number and result.name() == kept.name and result.is_sown()
+  claim every bristle: Bristle {
+    result.ripeness(bristle) == (if kept.has(bristle) { ripeness } else { 0 })
+  }
+
+  claim result.sown_tune() == kept
+
+  Verse {
+    number,
+    low: Arm.sown(kept.low, 2, ripeness),
+    high: Arm.sown(kept.high, 3, ripeness),
+    given_name: :sown(kept.name),
+  }
+}
+
+pub fn Verse.is_sown(self) -> Bool { @given_name is some(:sown(_)) }
+
+// The tune that this verse was sown from, if it was.
+pub fn Verse.sown_tune(self) -> Tune? {
+  if @is_sown() and @has_new_notes() { Tune.of(self) } else { none }
+}
+
+pub fn Verse.name(self) -> Name {
+  match @given_name {
+    some(:sown(name)) | some(:inherited(name)) => name
+    none => almanac.variety(@number)
+  }
+}
 
 pub fn Verse.arm(self, side: Side) -> read Arm {
   if side == :low { @low } else { @high }
@@ -93,15 +133,36 @@ pub fn Verse.next(self) -> Verse {
   claim result.descends_from(self) and result.sprout_count() == 0
   claim result.low == @low.combed() and result.high == @high.combed()
 
-  number = @number.checked_add(1) else numbers_run_out()
-  Verse { number, low: @low.combed(), high: @high.combed() }
+  number = @next_number()
+  given_name = @given_name.map(_ => GivenName.inherited(@name().passed_on(number)))
+  Verse { number, low: @low.combed(), high: @high.combed(), given_name }
 }
+
+// The verse that comes after this one is harvested, which is the tune from the tin if there is one.
+pub fn Verse.successor(self, sown: Tune?) -> Verse {
+  proved require @is_ready()
+  claim result.follows(self)
+    and result.sown_tune() == sown
+    and result.is_sown() == (sown is not none)
+  claim every bristle: Bristle { result.ripeness(bristle) <= arm.speck }
+  claim if sown is none { result == @next() }
+
+  if sown is some(kept) { Verse.sown(kept, @next_number(), arm.speck) } else { @next() }
+}
+
+fn Verse.next_number(self) -> VerseNumber { @number.checked_add(1) else numbers_run_out() }
 
 // This would take trillions of years. It has a name so that a claim can allow this panic alone.
 pub fn numbers_run_out() -> never { panic("the verses can't be numbered any higher") }
 
+pub fn Verse.follows(self, previous: Verse) -> Bool {
+  if @is_sown() { @number - 1 == previous.number } else { @descends_from(previous) }
+}
+
 pub fn Verse.descends_from(self, parent: Verse) -> Bool {
   @number - 1 == parent.number
+    and not @is_sown()
+    and @name() == parent.name().passed_on(@number)
     and is_left_over(@low, parent.low)
     and is_left_over(@high, parent.high)
 }
