@@ -1,14 +1,15 @@
 // The packet's running commentary.
 import ./current { Current }
 import ./rhythm { Motion }
+import ./stage { Request }
 import ./verse { Verse }
 
 // What's happening to the verse that's being heard.
-pub fn progress(motion: Motion, heard: Verse, growing: Verse) -> Text {
+pub fn progress(motion: Motion, heard: Verse, growing: Verse, encore: Request?) -> Text {
   if motion is :combing(_) {
     "Harvest. The crab combs in {heard.note_count()} notes, and misses a few specks."
-  } else if heard.number != growing.number {
-    "Played from memory, while No. {growing.number} waits."
+  } else if encore is some(request) {
+    "Played from {source(request)}, while No. {growing.number} waits."
   } else if heard.is_ready() {
     "In full song. The crab will finish the phrase, and dine."
   } else if heard.sprout_count() > 0 {
@@ -18,6 +19,11 @@ pub fn progress(motion: Motion, heard: Verse, growing: Verse) -> Text {
   } else {
     "Five specks of No. {heard.number - 1} are taking hold."
   }
+}
+
+table source(request: Request) -> Str {
+  :harvest(_) => "memory"
+  :kept(_) => "the tin"
 }
 
 pub table describe(current: Current) -> Str {

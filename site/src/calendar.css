@@ -65,21 +65,6 @@ circle { stroke: var(--crop-ink); stroke-width: 1.2 }
 
 .buttons { display: flex; grid-area: 1 / 4; align-items: center; gap: 0.2rem }
 
-.encore {
-  width: 1.6rem;
-  height: 1.6rem;
-  min-height: 0;
-  padding: 0;
-  border: 0;
-  border-radius: 50%;
-  background: none;
-  color: var(--sea);
-  font-size: 0.75rem;
-}
-
-.encore:hover { background: var(--shell) }
-.encore.requested { background: var(--red); color: var(--shell) }
-
 .legend {
   display: flex;
   flex-wrap: wrap;

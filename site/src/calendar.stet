@@ -5,6 +5,7 @@ import page
 import ./almanac { VerseNumber }
 import ./bristles { Place, Side }
 import ./dots { across }
+import ./encore { EncoreButton }
 import ./player
 import ./tune { Tune }
 import ./tunes { KeepButton }
@@ -65,7 +66,7 @@ pub view Calendar() {
   </div>
   <ol
     aria-label="The verses of year {@year}"
-    on.focusin={@came_by_keyboard = page.exists(".buttons > :focus-visible")}
+    on.focusin={@came_by_keyboard = page.exists("ol .buttons > :focus-visible")}
     on.keydown={if event.key is "Enter" | " " { @came_by_keyboard = true }}
   >
     for number in almanac.page_of(@year) { <Month number={number}/> }
@@ -79,14 +80,14 @@ pub view Calendar() {
 }
 
 fn is_row_focused() -> Bool {
-  Window.find(".buttons > *", "").any(((_, has_focus)) => has_focus)
+  Window.find("ol .buttons > *", "").any(((_, has_focus)) => has_focus)
 }
 
 view Month(number: VerseNumber) {
   live sown = player.find_verse(number)
   live child = player.find_verse(number + 1)
 
-  <li class={almanac.season(number).name} aria-current={player.heard.number == number}>
+  <li class={almanac.season(number).name} aria-current={player.heard_number == Int(number)}>
     <span class="month">{almanac.month(number).first_bytes(3)}</span>
     if @sown is some(sown) {
       <span class="variety">
@@ -103,27 +104,12 @@ view Month(number: VerseNumber) {
       </svg>
       if @child is not none {
         <span class="buttons">
-          <EncoreButton harvest={sown}/>
+          <EncoreButton wanted={:harvest(sown)} title="No. {number}"/>
           <KeepButton wanted={Tune.of(sown)} title="No. {number}"/>
         </span>
       }
     }
   </li>
-}
-
-view EncoreButton(harvest: Verse) {
-  is_requested = player.requested == Int(harvest.number)
-  label = if is_requested { "Stop No. {harvest.number}" } else { "Hear No. {harvest.number} again" }
-
-  <button
-    class="encore"
-    class.requested={is_requested}
-    aria-label={label}
-    data-tip={label}
-    on.click={player.toggle_encore(harvest)}
-  >
-    <Icon name={if is_requested { icons.square } else { icons.play }}/>
-  </button>
 }
 
 // One arm's bristles, as a row of plants. Its lines begin in the middle of the month above.

@@ -18,8 +18,13 @@ pub view Front() {
           <span>"High arm"<Icon name={icons.arrow_right}/></span>
         </button>
       </div>
-      <h2 class="ribbon">"No. {player.heard.number} · {player.heard.name().text()}"</h2>
-      <p class="progress">{advice.progress(player.motion, player.heard, player.verse)}</p>
+      <h2 class="ribbon">
+        if player.heard_number is some(number) { "No. {number} · " }
+        {player.heard.name().text()}
+      </h2>
+      <p class="progress">
+        {advice.progress(player.motion, player.heard, player.verse, player.encore)}
+      </p>
       <Controls/>
     </div>
   </section>

@@ -6,7 +6,7 @@ import ./garden { Garden }
 import ./rhythm { beat_length }
 import ./shed
 import ./speaker { Speaker }
-import ./stage { Stage }
+import ./stage { Request, Stage }
 import ./verse { Verse }
 
 pub type Sound = off | on | unavailable
@@ -50,6 +50,12 @@ pub live verse = @playing.garden.verse
 pub live heard = @playing.heard()
 pub live harvests = @playing.garden.harvests
 pub live requested = @playing.requested()
+
+// The request that's being heard, since one waits for a harvest to end.
+pub live encore = if @motion is :swaying(_) { @requested } else { none }
+
+// The number of the verse that's being heard, unless it's a tune from outside the calendar.
+pub live heard_number: Int? = if @encore is none | some(:harvest(_)) { @heard.number } else { none }
 
 // Whether another tab has saved a different calendar, so that this garden's harvests aren't kept.
 pub live is_supplanted = shed.harvests != @harvests
@@ -102,8 +108,8 @@ fn mute() {
   @sound = :off
 }
 
-pub fn toggle_encore(wanted: Verse) {
-  if @requested == Int(wanted.number) {
+pub fn toggle_encore(wanted: Request) {
+  if @requested == wanted {
     @playing.end_encore()
   } else {
     @playing.request(wanted)

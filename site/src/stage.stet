@@ -1,15 +1,38 @@
-// The garden, and any old verse that the crab has been asked to play again.
+// The garden, and any old verse or tune that the crab has been asked to play again.
 //
 // An encore is played on the bristles like any other verse. The garden waits meanwhile, and the
 // encore lasts a whole number of sways, so the crab ends up just where the garden left off.
+import ./almanac { VerseNumber }
+import ./arm
+import ./bristles { Bristle }
 import ./current { Current }
 import ./garden { Garden }
 import ./rhythm { Motion, sway }
+import ./tune { Tune }
 import ./verse { Verse }
 
 type BeatsLeft = Int where 0 <= it < 2 * sway
 
-data Encore { verse: Verse, beats_left: BeatsLeft }
+// The ▷ that was pressed, in the calendar or the tin.
+pub type Request = harvest(Verse) | kept(Tune)
+
+// A tune has no number of its own, so it stands in for the verse that's growing.
+fn Request.verse(self, growing: VerseNumber) -> Verse {
+  claim match self {
+    :harvest(harvest) => result == harvest
+    :kept(played) => result.name() == played.name and every bristle: Bristle {
+      result.ripeness(bristle) == (if played.has(bristle) { 100 } else { 0 })
+    }
+  }
+
+  match self {
+    :harvest(harvest) => harvest
+    :kept(played) => Verse.sown(played, growing, arm.full)
+  }
+}
+
+// There's no request while the crab only comes round after an encore was stopped.
+data Encore { request: Request?, verse: Verse, beats_left: BeatsLeft }
 
 pub type Stage { pub readonly garden: Garden, encore: Encore? = none }
   // An encore that's asked for during a harvest starts where the next sway does.
@@ -21,11 +44,8 @@ pub fn Stage.new(take growing: Garden) -> Stage {
   Stage { garden: growing }
 }
 
-// The number of the old verse that's being played, or will be once the crab has eaten.
-pub fn Stage.requested(self) -> Int? {
-  number = try @encore?.verse.number
-  if number == @garden.verse.number { none } else { number }
-}
+// What's being played again, or will be once the crab has eaten.
+pub fn Stage.requested(self) -> Request? { (try @encore).request }
 
 pub fn Stage.motion(self) -> Motion {
   claim if @encore is none or @garden.motion is :combing(_) { result == @garden.motion }
@@ -53,12 +73,19 @@ pub fn Stage.heard(self) -> Verse {
   @garden.heard()
 }
 
-// Plays this verse for at least a whole sway.
-pub fn Stage.request(edit self, take wanted: Verse) {
+// Plays this for at least a whole sway.
+pub fn Stage.request(edit self, wanted: Request) {
   claim @garden == old @garden and @place_in_sway() == old @place_in_sway()
-  claim @encore is some(encore) and encore.verse == wanted and encore.beats_left >= sway
+  claim @requested() == wanted
+  claim @encore is some(encore)
+    and encore.verse == wanted.verse(@garden.verse.number)
+    and encore.beats_left >= sway
 
-  @encore = Encore { verse: wanted, beats_left: @beats_to_come_round() + sway }
+  @encore = Encore {
+    request: wanted,
+    verse: wanted.verse(@garden.verse.number),
+    beats_left: @beats_to_come_round() + sway,
+  }
 }
 
 // Goes back to the growing verse, which is fed again once the crab has come round.
@@ -67,7 +94,7 @@ pub fn Stage.end_encore(edit self) {
   claim @heard() == @garden.heard() and @place_in_sway() == old @place_in_sway()
   claim (@encore?.beats_left else 0) < sway
 
-  @encore = Encore { verse: @garden.verse, beats_left: @beats_to_come_round() }
+  @encore = Encore { request: none, verse: @garden.verse, beats_left: @beats_to_come_round() }
 }
 
 fn Stage.beats_to_come_round(self) -> Int { (@encore?.beats_left else 0) % sway }
@@ -88,7 +115,9 @@ pub fn Stage.advance(edit self, current: Current, luck: Size) {
 
   // An encore runs down to its end, keeping to its verse, and none begins by itself.
   claim @beats_of_encore() == max(old @beats_of_encore() - 1, 0)
-  claim if @encore is some(encore) { (old @encore)?.verse == encore.verse }
+  claim if @encore is some(encore) {
+    (old @encore)?.verse == encore.verse and old @requested() == encore.request
+  }
 
   // The garden waits while an encore is played. On any other beat, it moves on.
   claim if @encore is not none and old @garden.motion is :swaying(_) {

@@ -1,10 +1,10 @@
-import ./helpers { grown_garden }
+import ./helpers { grown_garden, tune_on }
 
-type Step = wait(u8) | ask_for_first | stop
+type Step = wait(u8) | ask_for_first | ask_for_tune | stop
 
 test "an encore waits for the harvest to end, and is then heard whole" {
   var stage = Stage(grown_garden(2))
-  stage.request(copy stage.garden.harvests[0])
+  stage.request(:harvest(copy stage.garden.harvests[0]))
   var heard = List<Int>()
   for _ in 0..60 {
     stage.advance(0, 0)
@@ -20,7 +20,8 @@ test "however encores are started and stopped, the crab never skips a beat" (ste
   for step in steps {
     before = place_in_sway(stage)
     match step {
-      :ask_for_first => stage.request(copy stage.garden.harvests[0])
+      :ask_for_first => stage.request(:harvest(copy stage.garden.harvests[0]))
+      :ask_for_tune => stage.request(:kept(tune_on([0, 6, 1], [2, 6, 10, 3])))
       :stop => stage.end_encore()
       :wait(beats) => {
         for _ in 0..beats { advance_smoothly(edit stage) }

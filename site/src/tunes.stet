@@ -1,6 +1,7 @@
 // The seed tin as it's drawn, and the button that puts a tune in it.
 import widgets/toasts
 import ./dots { TuneDots }
+import ./encore { EncoreButton }
 import ./shelf
 import ./tin
 import ./tune { Tune }
@@ -43,9 +44,14 @@ view DamageNotice() {
 }
 
 view KeptTune(kept: Tune) {
+  name = kept.name.text()
+
   <li>
-    <b class="name">{kept.name.text()}</b>
+    <b class="name">{name}</b>
     <TuneDots shown={kept}/>
+    <span class="buttons">
+      <EncoreButton wanted={:kept(kept)} title={name}/>
+    </span>
   </li>
 }
 
