@@ -6,10 +6,16 @@ import ./verse { Verse }
 
 // What's happening to the verse that's being heard.
 pub fn progress(motion: Motion, heard: Verse, growing: Verse, encore: Request?) -> Text {
-  if motion is :combing(_) {
+  if motion is :combing(_) and growing.is_sown() {
+    "Harvest. The crab combs in {heard.note_count()} notes, and clears the way for {growing.name().text()}."
+  } else if motion is :combing(_) {
     "Harvest. The crab combs in {heard.note_count()} notes, and misses a few specks."
   } else if encore is some(request) {
     "Played from {source(request)}, while No. {growing.number} waits."
+  } else if heard.is_sown() and heard.is_ready() {
+    "In full song. The crab will dine after its fourth sway."
+  } else if heard.is_sown() {
+    "Sown from the tin. Its {heard.note_count()} specks are taking hold."
   } else if heard.is_ready() {
     "In full song. The crab will finish the phrase, and dine."
   } else if heard.sprout_count() > 0 {
@@ -23,7 +29,7 @@ pub fn progress(motion: Motion, heard: Verse, growing: Verse, encore: Request?) 
 
 table source(request: Request) -> Str {
   :harvest(_) => "memory"
-  :kept(_) => "the tin"
+  :kept(_)    => "the tin"
 }
 
 pub table describe(current: Current) -> Str {

@@ -92,9 +92,7 @@ view Month(number: VerseNumber) {
     if @sown is some(sown) {
       <span class="variety">
         <b>{sown.name().text()}</b>
-        <small>
-          if number == 1 { "No. 1, from the packet" } else { "No. {number}, from No. {number - 1}" }
-        </small>
+        <small>"No. {number}, from {origin(sown)}"</small>
       </span>
       <svg
         role="img"
@@ -112,6 +110,16 @@ view Month(number: VerseNumber) {
   </li>
 }
 
+fn origin(verse: Verse) -> Text {
+  if verse.is_sown() {
+    "the tin"
+  } else if verse.number == 1 {
+    "the packet"
+  } else {
+    "No. {verse.number - 1}"
+  }
+}
+
 // One arm's bristles, as a row of plants. Its lines begin in the middle of the month above.
 view Bed(sown: Verse, child: Verse?, side: Side) {
   colonies = sown.arm(side).colonies
@@ -120,7 +128,7 @@ view Bed(sown: Verse, child: Verse?, side: Side) {
     for place in bristles.places {
       <circle class="bare" cx="{across(side, place)}%" cy="50%" r="1"/>
     }
-    if sown.number > 1 {
+    if sown.number > 1 and not sown.is_sown() {
       for colony in colonies {
         <line
           class.sprout={colony.source != colony.place}
@@ -146,5 +154,6 @@ type Fate = growing | missed | eaten
 
 fn fate(child: Verse?, side: Side, place: Place) -> Fate {
   next = child else return :growing
+  if next.is_sown() { return :eaten }
   if next.arm(side).colonies.any(colony => colony.source == place) { :missed } else { :eaten }
 }

@@ -5,6 +5,7 @@ import test_tabs { BrowserTab, css, open_tab, wait }
 import ./bristles { Bristle }
 import ./dots
 import ./garden { Garden }
+import ./record { Saved }
 import ./speaker { Speaker }
 import ./tone { Tone }
 import ./tune { Tune }
@@ -51,7 +52,7 @@ pub fn grown_garden(harvest_count: Int) -> Garden {
 
 pub fn open_saved(saved: Garden) -> BrowserTab {
   tab = open_garden()
-  tab.store(:local, "garden", "\{\"harvests\":{json.encode(saved.harvests)}}")
+  tab.store(:local, "garden", json.encode(Saved.of(saved)))
   tab.reload()
   tab.set_frame_rate(1)
   tab

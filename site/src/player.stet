@@ -3,10 +3,12 @@ import tab
 import ./bristles { Side }
 import ./current { Current }
 import ./garden { Garden }
+import ./record { Saved }
 import ./rhythm { beat_length }
 import ./shed
 import ./speaker { Speaker }
 import ./stage { Request, Stage }
+import ./tune { Tune }
 import ./verse { Verse }
 
 pub type Sound = off | on | unavailable
@@ -14,7 +16,7 @@ pub type Sound = off | on | unavailable
 // A beat's tones go to the speaker as it begins, so Pause has to let the picture finish that beat.
 type Pace = going | finishing_beat | stopped
 
-var playing = Stage(Garden.resume(shed.harvests) else Garden(luck()))
+var playing = Stage(shed.calendar.resume() else Garden(luck()))
 pub var sound = Sound.off
 pub var flow: Current = 0
 
@@ -49,6 +51,7 @@ pub live motion = @playing.motion()
 pub live verse = @playing.garden.verse
 pub live heard = @playing.heard()
 pub live harvests = @playing.garden.harvests
+pub live waiting = @playing.garden.waiting
 pub live requested = @playing.requested()
 
 // The request that's being heard, since one waits for a harvest to end.
@@ -57,8 +60,10 @@ pub live encore = if @motion is :swaying(_) { @requested } else { none }
 // The number of the verse that's being heard, unless it's a tune from outside the calendar.
 pub live heard_number: Int? = if @encore is none | some(:harvest(_)) { @heard.number } else { none }
 
+live to_save = Saved.of(@playing.garden)
+
 // Whether another tab has saved a different calendar, so that this garden's harvests aren't kept.
-pub live is_supplanted = shed.harvests != @harvests
+pub live is_supplanted = shed.calendar != @to_save
 
 pub fn find_verse(number: Int) -> Verse? {
   if number == @verse.number { @verse } else { @harvests.first_where(it => it.number == number) }
@@ -68,10 +73,14 @@ fn luck() -> Size { Random.below(1_000_000_000) }
 
 pub fn sow_afresh() {
   @playing = Stage(Garden(luck()))
-  shed.replace_harvests([])
+  shed.replace_harvests(Saved {})
 }
 
-pub fn keep_this_garden() { shed.replace_harvests(@harvests) }
+pub fn keep_this_garden() { shed.replace_harvests(@to_save) }
+
+pub fn toggle_sowing(wanted: Tune) {
+  @playing.sow(if @waiting == wanted { none } else { copy wanted })
+}
 
 pub fn set_flow(chosen: Current) { @flow = chosen }
 
@@ -145,7 +154,7 @@ fn play_beat() {
   @beats_played += 1
   @part = 0.0
   if @sound == :on { sound_beat() }
-  if @motion == :combing(0) { shed.add_harvest(@harvests) }
+  if @motion == :combing(0) { shed.add_harvest(@to_save) }
 }
 
 fn sound_beat() {

@@ -1,19 +1,15 @@
 // What's kept in the browser between visits.
-import json { Json }
+import json
 import storage
-import ./garden { Garden }
-import ./record
+import ./record { Saved }
 import ./tone { Instrument, Voice }
 import ./tuning { Tuning }
 import ./verse { Verse }
 
-data Saved { harvests: List<Verse> = [] }
-Saved is Json
-
 // Harvests that can't be resumed count as unreadable, so that storage keeps a copy of them.
 fn read_saved(text: Str) -> Saved? {
   found = try json.try_decode<Saved>(text)
-  if Garden.resume(found.harvests) is not none or holds_nothing(text) { found } else { none }
+  if found.resume() is not none or holds_nothing(text) { found } else { none }
 }
 
 // This looks under every name, or harvests under a damaged one would pass for an empty calendar.
@@ -24,14 +20,12 @@ fn holds_nothing(text: Str) -> Bool {
 
 live saved = storage.slot("garden", Saved {}, from_text: read_saved)
 
-pub live harvests = @saved.value.harvests
+pub live calendar = @saved.value
 pub live is_damaged = @saved.is_unreadable
 
-pub fn add_harvest(latest: [Verse]) {
-  @saved.change(it => it.harvests = record.after_harvest(it.harvests, latest))
-}
+pub fn add_harvest(latest: Saved) { @saved.change(it => it = record.after_harvest(it, latest)) }
 
-pub fn replace_harvests(wanted: [Verse]) { @saved.set(Saved { harvests: wanted }) }
+pub fn replace_harvests(wanted: Saved) { @saved.set(wanted) }
 
 live chosen = storage.slot("instrument", Instrument {})
 

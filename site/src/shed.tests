@@ -9,6 +9,9 @@ with test_tabs, Speaker = FakeSpeaker {}
 
 const damage_notice = "The saved calendar couldn't be read, so a new packet was sown."
 
+// The build before the tin wrote this.
+const before_the_tin: Str = embed "before_the_tin.json"
+
 fn notices(tab: BrowserTab) -> List<Text> { tab.texts(css(".back [role=alert]")) }
 
 fn saved_numbers(tab: BrowserTab) -> List<Int> {
@@ -36,6 +39,10 @@ test "a save that no garden could have left is set aside for a new packet" {
     json.encode(Saved { harvests: [three[0], three[0].next()] }),
     json.encode(Saved { harvests: [three[0]] + grown_garden(121).harvests }),
     one.replace("harvests", "harves7s"),
+    one.replace(
+      `{"harvests"`,
+      `{"sown":{"name":{"habit":0,"kind":0},"low":[],"high":[]},"harvests"`,
+    ),
     one.replace(`"seed_count":3`, `"seed_count":9`),
     one.replace(`"number":1`, `"number":9223372036854775807`),
   )
@@ -225,4 +232,16 @@ test "a silent tab that's hidden doesn't take the save from the one that's liste
   }
 
   expect saved_numbers(listened) == [1, 2, 3, 4] and listened.count(css(".encore")) == 4
+}
+
+test "a calendar that was saved before there was a tin opens, and any of it can be kept" {
+  tab = open_garden()
+  tab.store(:local, "garden", before_the_tin)
+  tab.reload()
+  expect tab.is_visible("No. 15 · Golden Reel") and notices(tab).is_empty()
+  expect helpers.tin_names(tab).is_empty()
+  for number in 13..=14 { tab.click("Keep No. {number}") }
+  tab.click("Earlier year")
+  for number in 1..=12 { tab.click("Keep No. {number}") }
+  expect helpers.tin_names(tab).size == 14
 }

@@ -97,6 +97,15 @@ pub fn Stage.end_encore(edit self) {
   @encore = Encore { request: none, verse: @garden.verse, beats_left: @beats_to_come_round() }
 }
 
+pub fn Stage.sow(edit self, wanted: Tune?) {
+  claim @garden.waiting == wanted and @encore == old @encore
+  claim @garden.verse == old @garden.verse
+    and @garden.harvests == old @garden.harvests
+    and @garden.motion == old @garden.motion
+
+  @garden.sow(wanted)
+}
+
 fn Stage.beats_to_come_round(self) -> Int { (@encore?.beats_left else 0) % sway }
 
 // How many beats it will be until there's no encore, counting any harvest that it has to wait for.

@@ -14,7 +14,10 @@ pub view Tuft(bristle: Bristle, pose: Pose) {
   live since = rhythm.since_played(bristle, player.motion, player.part)
   live is_combed = player.motion is :combing(_) and @since is not none
   live sounded = player.heard.ripeness(bristle)
-  live ripeness = if @is_combed { player.verse.ripeness(bristle) } else { @sounded }
+
+  // The comb leaves nothing before a sown verse, whose specks come as the crab starts to sway.
+  live left = if player.verse.is_sown() { 0 } else { player.verse.ripeness(bristle) }
+  live ripeness = if @is_combed { @left } else { @sounded }
 
   age = min(@since else ringing_beats, ringing_beats)
   ring = (1.0 - age / ringing_beats).powi(2)
@@ -48,6 +51,7 @@ pub view Tuft(bristle: Bristle, pose: Pose) {
 // is.
 fn left_to_drift(bristle: Bristle, posed: Pose) -> Point {
   :swaying(beat) = player.motion else return Point {}
+  if player.heard.is_sown() { return Point {} }
   into_turn = beat % rhythm.stroke - (bristles.per_arm + 1)
   newest = player.heard.arm(bristle.side).colonies.last() else return Point {}
   if into_turn < 0 or newest.place != bristle.place or newest.ripeness > arm.speck {

@@ -1,5 +1,5 @@
 .tin { margin-bottom: 0.5rem; padding-top: 0.5rem; border-top: 1px solid var(--rule) }
-.hint { color: var(--faded); font-size: 0.85rem; font-style: italic }
+.hint { margin-bottom: 0.35rem; color: var(--faded); font-size: 0.85rem; font-style: italic }
 
 ul { margin: 0; padding: 0; border: 1px solid var(--sea); list-style: none }
 
@@ -13,7 +13,11 @@ li {
 
 li + li { border-top: 1px solid #c3af8599 }
 .buttons { display: flex; align-items: center; gap: 0.2rem }
-.name { font-size: 0.86rem }
+.title { display: grid; font-size: 0.86rem; line-height: 1.05; white-space: nowrap }
+.title small { font-size: 0.72rem; font-style: italic }
+.waiting { color: var(--red); font-weight: 700 }
 
-.keep { width: 2.9rem; height: 1.5rem; min-height: 0; padding: 0; font-size: 0.75rem }
+.action { height: 1.5rem; min-height: 0; padding: 0 0.45rem; font-size: 0.75rem }
+.action[aria-pressed="true"] { background: var(--red); color: var(--shell) }
+.keep { width: 2.9rem; padding: 0 }
 .keep[aria-disabled="true"] { background: var(--sea); color: var(--paper); opacity: 1 }

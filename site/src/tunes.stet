@@ -2,6 +2,7 @@
 import widgets/toasts
 import ./dots { TuneDots }
 import ./encore { EncoreButton }
+import ./player
 import ./shelf
 import ./tin
 import ./tune { Tune }
@@ -15,9 +16,16 @@ pub view SeedTin() {
       <b>"{@tunes.size} of {tin.capacity}"</b>
     </header>
     <DamageNotice/>
-    if @tunes.is_empty() {
-      <p class="hint">"When the crab grows a tune that you love, press its Keep."</p>
-    } else {
+    <p class="hint" class.waiting={player.waiting is not none} role="status">
+      if player.waiting is some(next) {
+        "{next.name.text()} is waiting to be No. {player.verse.number + 1}."
+      } else if @tunes.is_empty() {
+        "Press Keep on a tune that you love."
+      } else {
+        "Sow a tune to make it the next verse."
+      }
+    </p>
+    if not @tunes.is_empty() {
       <ul>
         for kept in @tunes key (kept.low, kept.high) { <KeptTune kept={kept}/> }
       </ul>
@@ -45,12 +53,24 @@ view DamageNotice() {
 
 view KeptTune(kept: Tune) {
   name = kept.name.text()
+  is_waiting = player.waiting == kept
 
   <li>
-    <b class="name">{name}</b>
+    <span class="title">
+      <b class="name">{name}</b>
+      if is_waiting { <small class="waiting">"waiting to be sown"</small> }
+    </span>
     <TuneDots shown={kept}/>
     <span class="buttons">
       <EncoreButton wanted={:kept(kept)} title={name}/>
+      <button
+        class="action"
+        aria-label="Sow {name}"
+        aria-pressed={is_waiting}
+        on.click={player.toggle_sowing(kept)}
+      >
+        "Sow"
+      </button>
     </span>
   </li>
 }
@@ -60,7 +80,7 @@ pub view KeepButton(wanted: Tune, title: Str) {
   live is_kept = shelf.contents.has(wanted)
 
   <button
-    class="keep"
+    class="action keep"
     aria-label={if @is_kept { "Kept {title}" } else { "Keep {title}" }}
     aria-disabled={@is_kept}
     on.click={keep(wanted)}

@@ -1,8 +1,10 @@
-import test_tabs { css, wait }
+import json
+import test_tabs { BrowserTab, css, role, wait }
 import ./helpers {
-  FakeSpeaker, bristles_with, comes_true, grown_garden, notes_of, open_saved, tin_names,
-  tones_played,
+  FakeSpeaker, bristles_with, fill_tin, marked_at, open_garden, comes_true, grown_garden, notes_of,
+  open_saved, tin_names, tones_played,
 }
+import ./bristles { Bristle }
 import ./rhythm { beat_length }
 import ./speaker { Speaker }
 
@@ -44,4 +46,150 @@ test "a tune's ▷ and its harvest's are told apart, and each can be stopped" {
   expect tab.name_of(css(".requested")) == "Stop Pale Murmur"
   tab.press("enter")
   expect tab.is_visible("No. 4 · Dwarf Lullaby") and tab.is_focused("Hear Pale Murmur")
+}
+
+fn dwarf_lullaby() -> Tune {
+  json.try_decode<Tune>(`{"name":{"habit":2,"kind":1},"low":[0,6,1],"high":[2,6,10,3,4,12,7]}`)
+    else panic("it's a tune")
+}
+
+fn bristles_of(kept: Tune) -> List<Bristle> { bristles.all.filter(it => kept.has(it)) }
+
+// The marks in a row of the calendar, counting from 1.
+fn marks(tab: BrowserTab, row: Int, mark: Str, attribute: Str = "cx") -> List<Bristle> {
+  marked_at(tab, "ol > li:nth-child({row}) {mark}", attribute)
+}
+
+fn newest_row(tab: BrowserTab) -> Text? { tab.texts(css("ol .variety small")).last() }
+
+fn status(tab: BrowserTab) -> List<Text> { tab.texts(css(".tin [role=status]")) }
+
+const none_waiting: List<Text> = ["Sow a tune to make it the next verse."]
+
+// Waits for the comb to begin, and leaves the clock within a beat of that.
+fn wait_for_comb(tab: BrowserTab) {
+  expect comes_true(() => not tab.has_text(css(".progress"), "Harvest"))
+  expect comes_true(() => tab.has_text(css(".progress"), "Harvest"))
+}
+
+test "a sown tune is the next verse, and grows on its own bristles against the season and current" {
+  set_time_limit(120s)
+  notes = bristles_of(dwarf_lullaby())
+  tab = open_saved(grown_garden(9))
+  fill_tin(tab, [dwarf_lullaby()])
+  tab.click("Sow Dwarf Lullaby")
+  tab.type("Current", "-2")
+  expect status(tab) == ["Dwarf Lullaby is waiting to be No. 11."]
+  wait_for_comb(tab)
+  expect tab.has_text(css(".progress"), "and clears the way for Dwarf Lullaby.")
+  expect marks(tab, 10, ".eaten") == bristles_with(tab, "cluster")
+  expect marks(tab, 10, ".missed").is_empty() and status(tab) == none_waiting
+  expect tab.texts(css("ol > li:nth-child(11) :is(.month, b, small)"))
+    == ["Jan", "Dwarf Lullaby", "No. 11, from the tin"]
+  wait(beat_length * 21)
+  expect bristles_with(tab, "cluster").is_empty()
+
+  wait(beat_length)
+  expect tab.is_visible("No. 11 · Dwarf Lullaby") and tab.count(css(".cluster circle")) == 10
+  expect tab.is_visible("Sown from the tin. Its 10 specks are taking hold.")
+  for _ in 0..8 {
+    expect bristles_with(tab, "cluster") == notes
+    wait(4320ms - beat_length)
+    expect not tab.has_text(css(".progress"), "Harvest")
+    wait(beat_length)
+  }
+
+  expect tab.is_visible("Harvest. The crab combs in 10 notes, and misses a few specks.")
+  expect bristles_with(tab, "ripe") == notes and marks(tab, 11, "line", attribute: "x2").is_empty()
+  wait(beat_length * 22)
+  specks = bristles_with(tab, "cluster")
+  expect specks.map(it => it.side.name) == ["low", "low", "high", "high", "high"]
+  expect specks.all(it => notes.has(it)) and marks(tab, 11, ".missed") == specks
+  expect marks(tab, 12, "line", attribute: "x1") == specks
+  expect tab.is_visible("No. 12 · Trailing Lullaby") and newest_row(tab) == "No. 12, from No. 11"
+  expect tab.is_visible("Kept No. 11") and tin_names(tab) == ["Dwarf Lullaby"]
+}
+
+test "a Sow during the comb waits for the following harvest, and another Sow replaces it" {
+  set_time_limit(120s)
+  tab = open_saved(grown_garden(4))
+  tab.click("Keep No. 2")
+  tab.click("Keep No. 4")
+  wait_for_comb(tab)
+  tab.click("Sow Pale Murmur")
+  expect status(tab) == ["Pale Murmur is waiting to be No. 7."]
+  wait(10s)
+  expect tab.is_visible("No. 6 · Trailing Shanty") and newest_row(tab) == "No. 6, from No. 5"
+  tab.click("Sow Dwarf Lullaby")
+  expect status(tab) == ["Dwarf Lullaby is waiting to be No. 7."]
+  expect tab.name_of(css("[aria-pressed=true]")) == "Sow Dwarf Lullaby"
+  wait_for_comb(tab)
+  wait(6s)
+  expect tab.is_visible("No. 7 · Dwarf Lullaby") and newest_row(tab) == "No. 7, from the tin"
+}
+
+type Cancel = sow_again | reload | new_packet
+
+test "a waiting tune can be canceled" {
+  set_time_limit(120s)
+  cancel = each(Cancel.all)
+  tab = open_saved(grown_garden(5))
+  tab.click("Keep No. 4")
+  tab.click("Sow Dwarf Lullaby")
+  match cancel {
+    :sow_again => tab.click("Sow Dwarf Lullaby")
+    :reload => {
+      tab.reload()
+      tab.set_frame_rate(1)
+    }
+    :new_packet => {
+      tab.click("New packet")
+      tab.click("Dig it up")
+    }
+  }
+
+  expect tab.count(css(".waiting")) == 0
+  wait_for_comb(tab)
+  expect newest_row(tab)
+    == if cancel == :new_packet { "No. 2, from No. 1" } else { "No. 7, from No. 6" }
+}
+
+test "a reload starts a sown verse again, and its harvest is saved as sown" {
+  set_time_limit(120s)
+  notes = bristles_of(dwarf_lullaby())
+  tab = open_saved(grown_garden(5))
+  fill_tin(tab, [dwarf_lullaby()])
+  tab.click("Sow Dwarf Lullaby")
+  wait_for_comb(tab)
+  wait(each(0s, 23s))
+  tab.reload()
+  tab.set_frame_rate(1)
+  expect tab.is_visible("No. 7 · Dwarf Lullaby") and tab.count(role(:alert)) == 0
+  expect bristles_with(tab, "cluster") == notes and tab.count(css(".cluster circle")) == 10
+
+  wait_for_comb(tab)
+  tab.reload()
+  expect tab.texts(css("ol .variety small"))[6..] == ["No. 7, from the tin", "No. 8, from No. 7"]
+  expect tab.is_visible("No. 8 · Trailing Lullaby") and tab.count(role(:alert)) == 0
+  tab.click("Hear No. 7 again")
+  expect tab.is_visible("No. 7 · Dwarf Lullaby") and bristles_with(tab, "ripe") == notes
+}
+
+test "tabs that harvest the same sown verse, and then go different ways, know which is saved" {
+  set_time_limit(120s)
+  var grown = grown_garden(1)
+  grown.sow(dwarf_lullaby())
+  while not grown.verse.is_sown() { grown.advance(0, 0) }
+  ahead = open_saved(grown)
+  wait(2s)
+  behind = open_garden()
+  behind.click("Keep No. 1")
+  behind.click("Sow Early Murmur")
+  wait_for_comb(behind)
+  expect behind.is_visible("Keep this one") and not ahead.is_visible("Keep this one")
+  behind.click("Keep this one")
+  behind.click("Replace it")
+  expect ahead.is_visible("Keep this one")
+  ahead.reload()
+  expect ahead.is_visible("No. 4 · Early Murmur") and newest_row(ahead) == "No. 4, from the tin"
 }
