@@ -13,6 +13,7 @@ with Speaker = WebAudio {}
 
 claim before player.sow_afresh() { dialog.confirm returned true }
 claim before shed.replace_harvests(_) { dialog.confirm returned true }
+claim before shelf.throw_out(_) { dialog.confirm returned true }
 
 // Nothing else saves.
 claim never uses Storage.set except [
@@ -21,6 +22,7 @@ claim never uses Storage.set except [
   shed.choose_tuning,
   shed.choose_voice,
   shelf.keep,
+  shelf.throw_out,
 ]
 
 // Only the beat gives the speaker a tone.

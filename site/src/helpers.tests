@@ -103,3 +103,8 @@ pub fn tin_dots(tab: BrowserTab, row: Int) -> List<Bristle> {
 }
 
 pub fn notes_of(verse: Verse) -> List<Bristle> { bristles.all.filter(it => verse.ripeness(it) > 0) }
+
+pub fn throw_away(tab: BrowserTab, name: Str) {
+  tab.click("Throw out {name}")
+  tab.click("Throw it out")
+}

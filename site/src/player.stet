@@ -6,6 +6,7 @@ import ./garden { Garden }
 import ./record { Saved }
 import ./rhythm { beat_length }
 import ./shed
+import ./shelf
 import ./speaker { Speaker }
 import ./stage { Request, Stage }
 import ./tune { Tune }
@@ -80,6 +81,13 @@ pub fn keep_this_garden() { shed.replace_harvests(@to_save) }
 
 pub fn toggle_sowing(wanted: Tune) {
   @playing.sow(if @waiting == wanted { none } else { copy wanted })
+}
+
+// It may have been thrown out in another tab.
+task cancel_what_is_thrown_out {
+  run while @waiting is some(next) and not shelf.contents.tunes.has(next)
+
+  @playing.sow(none)
 }
 
 pub fn set_flow(chosen: Current) { @flow = chosen }

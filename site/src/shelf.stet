@@ -19,6 +19,8 @@ pub data NotSaved {}
 
 pub fn keep(wanted: Tune) { change(it => it.keep(wanted)) }
 
+pub fn throw_out(unwanted: Tune) { change(it => it.throw_out(unwanted)) }
+
 // Changes the tin as it's saved now, which may be newer than what this tab has heard of.
 fn change<E>(make_change: fn(edit Tin) fails E) {
   @saved.read_again()

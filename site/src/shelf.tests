@@ -1,7 +1,7 @@
 import test_tabs { BrowserTab, css, role }
 import ./helpers {
   FakeSpeaker, fill_tin, grown_garden, grown_tunes, notes_of, open_garden, open_saved, tin_dots,
-  tin_names,
+  tin_names, throw_away,
 }
 import ./speaker { Speaker }
 
@@ -85,6 +85,31 @@ test "two tabs fill one tin, though one's calendar isn't being kept" {
   first.click("Keep this one")
   first.click("Replace it")
   expect tin_names(first) == names and second.stored(:unsent, "tin") == before
+
+  throw_away(first, "Pale Murmur")
+  second.click("Keep No. 26")
+  for tab in [first, second] {
+    expect tin_names(tab) == ["Velvet Canon"] + names.filter(it => it != "Pale Murmur")
+  }
+}
+
+test "a tune that's kept while another tab asks about throwing one out isn't lost" {
+  asking = open_saved(grown_garden(2))
+  asking.click("Keep No. 1")
+  asking.click("Throw out Early Murmur")
+  other = open_garden()
+  other.click("Keep No. 2")
+  asking.click("Throw it out")
+  expect tin_names(asking) == ["Pale Murmur"] and tin_names(other) == ["Pale Murmur"]
+}
+
+test "a Throw out that can't be saved says so, and changes nothing" {
+  tab = open_garden()
+  fill_tin(tab, grown_tunes(1))
+  tab.set_storage_full(true)
+  throw_away(tab, "Early Murmur")
+  expect tab.is_visible("The tin couldn't be saved, so that tune is still in it.")
+  expect tin_names(tab) == ["Early Murmur"]
 }
 
 test "a damaged calendar leaves the tin alone" {

@@ -1,4 +1,5 @@
 // The seed tin as it's drawn, and the button that puts a tune in it.
+import widgets/dialog
 import widgets/toasts
 import ./dots { TuneDots }
 import ./encore { EncoreButton }
@@ -10,7 +11,7 @@ import ./tune { Tune }
 pub view SeedTin() {
   live tunes = shelf.contents.tunes
 
-  <section class="tin" aria-label="Seed tin">
+  <section class="tin" aria-label="Seed tin" tabindex="-1">
     <header>
       <h2>"Seed Tin"</h2>
       <b>"{@tunes.size} of {tin.capacity}"</b>
@@ -71,8 +72,41 @@ view KeptTune(kept: Tune) {
       >
         "Sow"
       </button>
+      <button
+        class="action throw-out"
+        aria-label="Throw out {name}"
+        on.click={ask_to_throw_out(kept)}
+      >
+        "Throw out"
+      </button>
     </span>
   </li>
+}
+
+action ask_to_throw_out(unwanted: Tune) {
+  skip if running
+
+  is_sure = await dialog.confirm(
+    "Throw out {unwanted.name.text()}?",
+    detail: "It will be gone from the tin, in every tab.",
+    accept: "Throw it out",
+    decline: "Keep it",
+    is_destructive: true,
+  )
+  if not is_sure { return }
+
+  row = shelf.contents.tunes.find(unwanted)
+  shelf.throw_out(unwanted) catch _ {
+    toasts.show("The tin couldn't be saved, so that tune is still in it.", kind: :warning)
+    return
+  }
+
+  // The focus goes to the row that takes its place, or to the tin itself if none is left.
+  await next_draw()
+  left = shelf.contents.tunes.size
+  if row is some(emptied) and left > 0 {
+    Window.focus_match(".tin .throw-out", min(emptied, left - 1))
+  }
 }
 
 // Once the tune is kept, this isn't disabled outright, since that would take its focus away.

@@ -1,8 +1,8 @@
 import json
 import test_tabs { BrowserTab, css, role, wait }
 import ./helpers {
-  FakeSpeaker, bristles_with, fill_tin, marked_at, open_garden, comes_true, grown_garden, notes_of,
-  open_saved, tin_names, tones_played,
+  FakeSpeaker, bristles_with, grown_tunes, throw_away, fill_tin, marked_at, open_garden, comes_true,
+  grown_garden, notes_of, open_saved, tin_names, tones_played,
 }
 import ./bristles { Bristle }
 import ./rhythm { beat_length }
@@ -128,7 +128,7 @@ test "a Sow during the comb waits for the following harvest, and another Sow rep
   expect tab.is_visible("No. 7 · Dwarf Lullaby") and newest_row(tab) == "No. 7, from the tin"
 }
 
-type Cancel = sow_again | reload | new_packet
+type Cancel = sow_again | throw_out | throw_out_elsewhere | reload | new_packet
 
 test "a waiting tune can be canceled" {
   set_time_limit(120s)
@@ -138,6 +138,12 @@ test "a waiting tune can be canceled" {
   tab.click("Sow Dwarf Lullaby")
   match cancel {
     :sow_again => tab.click("Sow Dwarf Lullaby")
+    :throw_out => throw_away(tab, "Dwarf Lullaby")
+    :throw_out_elsewhere => {
+      other = open_garden()
+      throw_away(other, "Dwarf Lullaby")
+      other.close()
+    }
     :reload => {
       tab.reload()
       tab.set_frame_rate(1)
@@ -167,6 +173,7 @@ test "a reload starts a sown verse again, and its harvest is saved as sown" {
   expect tab.is_visible("No. 7 · Dwarf Lullaby") and tab.count(role(:alert)) == 0
   expect bristles_with(tab, "cluster") == notes and tab.count(css(".cluster circle")) == 10
 
+  throw_away(tab, "Dwarf Lullaby")
   wait_for_comb(tab)
   tab.reload()
   expect tab.texts(css("ol .variety small"))[6..] == ["No. 7, from the tin", "No. 8, from No. 7"]
@@ -192,4 +199,33 @@ test "tabs that harvest the same sown verse, and then go different ways, know wh
   expect ahead.is_visible("Keep this one")
   ahead.reload()
   expect ahead.is_visible("No. 4 · Early Murmur") and newest_row(ahead) == "No. 4, from the tin"
+}
+
+test "Throw out asks first, and leaves the keyboard in the tin" {
+  tab = open_garden()
+
+  // This takes a layout, so the test runs in Chromium, where the focus is the real one.
+  expect not tab.overflows_horizontally(css("html"))
+  fill_tin(tab, grown_tunes(3))
+  tab.press_in("Throw out Pale Murmur", "enter")
+  tab.press("escape")
+  expect tin_names(tab).size == 3 and tab.is_focused("Throw out Pale Murmur")
+  tab.press("enter")
+  tab.press_in("Throw it out", "enter")
+  expect tin_names(tab) == ["Early Murmur", "Pale Lullaby"]
+  expect tab.is_focused("Throw out Pale Lullaby")
+  tab.press("enter")
+  tab.press_in("Throw it out", "enter")
+  expect tab.is_focused("Throw out Early Murmur")
+  tab.press("enter")
+  tab.press_in("Throw it out", "enter")
+  expect tin_names(tab).is_empty() and tab.is_focused(css(".tin"))
+}
+
+test "throwing out one tune doesn't cancel another that's waiting" {
+  tab = open_garden()
+  fill_tin(tab, grown_tunes(2))
+  tab.click("Sow Early Murmur")
+  throw_away(tab, "Pale Murmur")
+  expect status(tab) == ["Early Murmur is waiting to be No. 2."]
 }
