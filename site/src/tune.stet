@@ -24,6 +24,12 @@ pub fn Tune.of(harvest: Verse) -> Tune {
   Tune { name: harvest.name(), low: harvest.low.places(), high: harvest.high.places() }
 }
 
+// It's none if no harvest could have been on these places.
+pub fn Tune.checked(name: Name, low: [Place], high: [Place]) -> Tune? {
+  if low.size + high.size > most_notes or not is_crop(low, 2) or not is_crop(high, 3) { return none }
+  Tune { name, low, high }
+}
+
 pub fn Tune.places(self, side: Side) -> read List<Place> {
   if side == :low { @low } else { @high }
 }
