@@ -96,3 +96,8 @@ button:where(:enabled:hover:not(.primary, .danger)) { background-color: var(--sh
 button { font-weight: 700 }
 
 dialog { background: var(--paper) }
+
+/* The small buttons that go with a tune. */
+.buttons { display: flex; align-items: center; gap: 0.2rem }
+.action { height: 1.5rem; min-height: 0; padding: 0 0.45rem; font-size: 0.75rem }
+.action:is([aria-pressed="true"], [aria-expanded="true"]) { background: var(--red); color: var(--shell) }

@@ -30,6 +30,7 @@ pub fn progress(motion: Motion, heard: Verse, growing: Verse, encore: Request?) 
 table source(request: Request) -> Str {
   :harvest(_) => "memory"
   :kept(_)    => "the tin"
+  :offered(_) => "a link"
 }
 
 pub table describe(current: Current) -> Str {

@@ -65,7 +65,10 @@ pub fn Name.words(self) -> (Text, Text) { (habits[@habit], kinds[@kind]) }
 pub fn Name.text(self) -> Text { "{habits[@habit]} {kinds[@kind]}" }
 
 pub fn Name.from_words(habit: Str, kind: Str) -> Name? {
-  Name { habit: try habits.find_where(it => it == habit), kind: try kinds.find_where(it => it == kind) }
+  Name {
+    habit: try habits.find_where(it => it == habit),
+    kind: try kinds.find_where(it => it == kind),
+  }
 }
 
 // A tune is named like a variety of vegetable, and keeps one word of its parent's name.

@@ -4,6 +4,7 @@ import widgets/toasts
 import widgets/tooltips
 import ./back { Back }
 import ./front { Front }
+import ./offer { Offer }
 import ./player
 import ./shed
 import ./shelf
@@ -30,6 +31,7 @@ claim never uses Speaker.play except [player.sound_beat]
 
 view Page() {
   <main class="light">
+    <Offer/>
     <Front/>
     <Back/>
     <dialog.ConfirmDialog/>

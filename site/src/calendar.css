@@ -63,7 +63,7 @@ circle { stroke: var(--crop-ink); stroke-width: 1.2 }
 .missed { fill: var(--crop-ink); background: var(--faded) }
 .growing { fill: var(--unripe); stroke: var(--ink); background: var(--unripe) }
 
-.buttons { display: flex; grid-area: 1 / 4; align-items: center; gap: 0.2rem }
+.buttons { grid-area: 1 / 4 }
 
 .legend {
   display: flex;

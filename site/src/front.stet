@@ -38,7 +38,7 @@ view Title() {
 
 view Controls() {
   <div class="controls">
-    <button class="primary" on.click={player.toggle_sound()}>
+    <button id="listen" class="primary" on.click={player.toggle_sound()}>
       if player.sound == :on {
         <Icon name={icons.volume_x}/>"Mute"
       } else {

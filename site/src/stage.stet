@@ -13,21 +13,21 @@ import ./verse { Verse }
 
 type BeatsLeft = Int where 0 <= it < 2 * sway
 
-// The ▷ that was pressed, in the calendar or the tin.
-pub type Request = harvest(Verse) | kept(Tune)
+// The ▷ that was pressed, in the calendar, in the tin or on a link's offer.
+pub type Request = harvest(Verse) | kept(Tune) | offered(Tune)
 
 // A tune has no number of its own, so it stands in for the verse that's growing.
 fn Request.verse(self, growing: VerseNumber) -> Verse {
   claim match self {
     :harvest(harvest) => result == harvest
-    :kept(played) => result.name() == played.name and every bristle: Bristle {
+    :kept(played) | :offered(played) => result.name() == played.name and every bristle: Bristle {
       result.ripeness(bristle) == (if played.has(bristle) { 100 } else { 0 })
     }
   }
 
   match self {
     :harvest(harvest) => harvest
-    :kept(played) => Verse.sown(played, growing, arm.full)
+    :kept(played) | :offered(played) => Verse.sown(played, growing, arm.full)
   }
 }
 

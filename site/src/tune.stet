@@ -26,7 +26,10 @@ pub fn Tune.of(harvest: Verse) -> Tune {
 
 // It's none if no harvest could have been on these places.
 pub fn Tune.checked(name: Name, low: [Place], high: [Place]) -> Tune? {
-  if low.size + high.size > most_notes or not is_crop(low, 2) or not is_crop(high, 3) { return none }
+  if low.size + high.size > most_notes or not is_crop(low, 2) or not is_crop(high, 3) {
+    return none
+  }
+
   Tune { name, low, high }
 }
 

@@ -12,12 +12,20 @@ li {
 }
 
 li + li { border-top: 1px solid #c3af8599 }
-.buttons { display: flex; align-items: center; gap: 0.2rem }
 .title { display: grid; font-size: 0.86rem; line-height: 1.05; white-space: nowrap }
 .title small { font-size: 0.72rem; font-style: italic }
 .waiting { color: var(--red); font-weight: 700 }
 
-.action { height: 1.5rem; min-height: 0; padding: 0 0.45rem; font-size: 0.75rem }
-.action[aria-pressed="true"] { background: var(--red); color: var(--shell) }
 .keep { width: 2.9rem; padding: 0 }
 .keep[aria-disabled="true"] { background: var(--sea); color: var(--paper); opacity: 1 }
+
+.sharing { display: flex; grid-column: 1 / -1; align-items: center; gap: 0.3rem; padding: 0.2rem 0 }
+
+.sharing input {
+  flex: 1;
+  min-width: 0;
+  height: 1.7rem;
+  min-height: 0;
+  background: var(--shell);
+  font-size: 0.8rem;
+}

@@ -1,8 +1,10 @@
 // The seed tin as it's drawn, and the button that puts a tune in it.
+import browser
 import widgets/dialog
 import widgets/toasts
 import ./dots { TuneDots }
 import ./encore { EncoreButton }
+import ./link
 import ./player
 import ./shelf
 import ./tin
@@ -53,6 +55,8 @@ view DamageNotice() {
 }
 
 view KeptTune(kept: Tune) {
+  var is_sharing = false
+
   name = kept.name.text()
   is_waiting = player.waiting == kept
 
@@ -73,6 +77,14 @@ view KeptTune(kept: Tune) {
         "Sow"
       </button>
       <button
+        class="action"
+        aria-label="Share {name}"
+        aria-expanded={@is_sharing}
+        on.click={@is_sharing = not @is_sharing}
+      >
+        "Share"
+      </button>
+      <button
         class="action throw-out"
         aria-label="Throw out {name}"
         on.click={ask_to_throw_out(kept)}
@@ -80,7 +92,32 @@ view KeptTune(kept: Tune) {
         "Throw out"
       </button>
     </span>
+    if @is_sharing { <Link shared={kept}/> }
   </li>
+}
+
+view Link(shared: Tune) {
+  var origin = window.origin
+  live address = "{@origin}/#{link.encode(shared)}"
+  live id: HtmlName = "link-{link.encode(shared)}"
+
+  task bring_into_view { Window.scroll_into_view(@id) }
+
+  <p class="sharing" id={@id}>
+    <input readonly aria-label="Link to {shared.name.text()}" value={@address}/>
+    <button class="action" on.click={await copy_link(@address)}>"Copy"</button>
+  </p>
+}
+
+fn copy_link(address: Str) {
+  if await Clipboard.write(address) {
+    toasts.show("The link is copied.")
+  } else {
+    toasts.show(
+      "This browser wouldn't copy the link, so select it and copy it by hand.",
+      kind: :warning,
+    )
+  }
 }
 
 action ask_to_throw_out(unwanted: Tune) {

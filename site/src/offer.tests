@@ -1,0 +1,89 @@
+import json
+import test_tabs { BrowserTab, css, open_blank_tab, open_tab, role, wait }
+import ./helpers {
+  FakeSpeaker, bristles_with, fill_tin, grown_garden, grown_tunes, marked_at, notes_of, open_saved,
+  tin_names, tones_played,
+}
+import ./record { Saved }
+import ./rhythm { beat_length }
+import ./speaker { Speaker }
+
+with test_tabs, Speaker = FakeSpeaker {}
+
+const unreadable = "This link's tune couldn't be read"
+
+// The path and fragment of the link that Share gives for a garden's No. 4.
+fn link_to_fourth() -> Text {
+  tab = open_saved(grown_garden(4))
+  tab.click("Keep No. 4")
+  tab.click("Share Dwarf Lullaby")
+  address = tab.value("Link to Dwarf Lullaby")
+  tab.click("Copy")
+  expect tab.copied() == address and address.starts_with("http")
+  tab.close()
+  "/#{address.cut('#').1 else panic("it holds no tune")}"
+}
+
+// Another browser, whose own No. 3 is growing.
+fn visitor() -> BrowserTab {
+  tab = open_blank_tab(browser: "phone")
+  tab.store(:local, "garden", json.encode(Saved.of(grown_garden(2))))
+  tab
+}
+
+test "a shared link offers its tune, which is played on its bristles and saved only by Keep" {
+  set_time_limit(120s)
+  address = link_to_fourth()
+  notes = notes_of(grown_garden(4).harvests[3])
+  tab = visitor()
+  calendar = tab.stored(:local, "garden")
+  tab.visit(address)
+  tab.set_frame_rate(1)
+  expect tab.texts(css(".offer .name")) == ["Dwarf Lullaby"]
+  expect marked_at(tab, ".offer .note") == notes and tab.is_visible("No. 3 · Pale Lullaby")
+
+  tab.click("Hear the offered Dwarf Lullaby")
+  wait(beat_length * 32)
+  expect tab.texts(css(".ribbon")) == ["Dwarf Lullaby"] and bristles_with(tab, "cluster") == notes
+  rung = tones_played().filter(it => it.partials[0].decay > 0.1).map(it => it.bristle)
+  expect Set.of(rung) == Set.of(notes)
+  expect tab.stored(:local, "garden") == calendar and tab.stored(:unsent, "tin") is none
+
+  tab.click("Keep the offered Dwarf Lullaby")
+  expect tin_names(tab) == ["Dwarf Lullaby"] and helpers.tin_dots(tab, 1) == notes
+  expect tab.name_of(css(".requested")) == "Stop the offered Dwarf Lullaby"
+  expect open_tab(address, browser: "phone").is_visible("Kept the offered Dwarf Lullaby")
+}
+
+test "a link that's cut short or has eleven notes says so, and the page opens as usual" {
+  whole = "/#{link.encode(grown_tunes(4)[3])}"
+  tab = visitor()
+  tab.visit(each("{whole[..whole.size - 1]}", "/#tune=agbc-cgkdefh-Dwarf-Lullaby", "/#tune=%"))
+  expect tab.texts(role(:alert)) == [unreadable] and tab.count(css(".offer")) == 0
+  expect tab.is_visible("No. 3 · Pale Lullaby")
+  tab.click("Dismiss")
+  expect tab.count(role(:alert)) == 0
+}
+
+test "the offer's Keep says when the tin is full" {
+  tab = visitor()
+  tab.visit("/#tune=agb-cgkd-Wild-Air")
+  fill_tin(tab, grown_tunes(24))
+  tab.click("Keep the offered Wild Air")
+  expect tab.is_visible("The tin is full. Throw a tune out to make room.")
+  expect tab.is_visible("Keep the offered Wild Air") and not tin_names(tab).has("Wild Air")
+}
+
+test "the offer is in view at once, and Dismiss hands the keyboard on and saves nothing" {
+  set_time_limit(120s)
+  (width, height) = each((320, 568), (375, 667), (1366, 650))
+  tab = visitor()
+  tab.resize(width, height)
+  tab.visit("/#tune=agb-cgkdefh-Midnight-Hornpipe")
+  offer = tab.bounding_box(css(".offer"))
+  expect offer.y >= 0.0 and offer.y + offer.height < 200.0
+  expect not tab.overflows_horizontally(css("html, .offer"))
+  tab.press_in("Dismiss", "enter")
+  expect tab.count(css(".offer")) == 0 and tab.is_focused("Listen") and tab.address() == "/"
+  expect tab.stored(:unsent, "tin") is none
+}
