@@ -30,6 +30,9 @@ p { margin: 0 }
 /* Where the two sides can lie next to each other, the whole print is scaled to fit the window. */
 @media (width >= 64rem) {
   html { font-size: clamp(0.79rem, min(2.1vh, 1.23vw), 1.5rem) }
+
+  /* The crab stays in view while the back is scrolled to the end of a full tin. */
+  .front { position: sticky; top: 0.5rem; align-self: start }
 }
 
 main {
@@ -40,6 +43,11 @@ main {
   min-height: 100dvh;
   padding: 1rem 0.6rem;
   background: radial-gradient(ellipse at 50% 20%, #17434e, #081c26 80%);
+}
+
+/* A phone needs all its width for the calendar's dots. */
+@media (width < 400px) {
+  main { padding-inline: 0.15rem }
 }
 
 .packet {
@@ -101,3 +109,8 @@ dialog { background: var(--paper) }
 .buttons { display: flex; align-items: center; gap: 0.2rem }
 .action { height: 1.5rem; min-height: 0; padding: 0 0.45rem; font-size: 0.75rem }
 .action:is([aria-pressed="true"], [aria-expanded="true"]) { background: var(--red); color: var(--shell) }
+
+/* On a phone or a tablet, each button is big enough for a finger. */
+@media (width < 64rem), (pointer: coarse) {
+  main :is(.back, .slip, .toasts, dialog) :is(button, input) { min-width: 40px; min-height: 40px }
+}

@@ -1,5 +1,9 @@
-import test_tabs { becomes_true, css, wait }
-import ./helpers { bristles_with, comes_true, crab_drawn, grown_garden, open_garden, open_saved }
+import test_tabs { BrowserTab, becomes_true, css, wait }
+import ./helpers {
+  bristles_with, comes_true, crab_drawn, fill_tin, grown_garden, grown_tunes, open_garden,
+  open_saved,
+}
+import ./point
 
 with test_tabs
 
@@ -54,4 +58,57 @@ test "the packet fits the window's width, and Listen needs no scrolling" {
 test "no run of random clicks breaks the page" {
   set_time_limit(120s)
   open_saved(grown_garden(14)).run_random_steps(40)
+}
+
+fn open_with_full_tin() -> BrowserTab {
+  tab = open_saved(grown_garden(23))
+  fill_tin(tab, grown_tunes(24))
+  tab
+}
+
+test "no run of random clicks breaks a page with a full tin and an offer" {
+  set_time_limit(120s)
+  tab = open_with_full_tin()
+  tab.visit("/#tune=agb-cgkdefh-Midnight-Hornpipe")
+  tab.run_random_steps(40)
+}
+
+test "on a laptop, the crab stays in view beside any row of a full tin" {
+  set_time_limit(120s)
+  tab = open_with_full_tin()
+  for (width, height) in [(1024, 768), (1366, 650), (1920, 1080)] {
+    tab.resize(width, height)
+    for name in ["Curled Vesper", "Early Murmur"] {
+      tab.click("Share {name}")
+      for target in [css(".plate"), css(".ribbon"), "Link to {name}"] {
+        box = tab.bounding_box(target)
+        expect box.y >= 0.0 and box.y + box.height <= F64(height)
+      }
+
+      tab.click("Share {name}")
+    }
+  }
+}
+
+test "on a phone, the dots stand apart and the buttons are 40 pixels each way" {
+  set_time_limit(120s)
+  tab = open_with_full_tin()
+  tab.visit("/#tune=agb-cgkdefh-Midnight-Hornpipe")
+  tab.click("Share Early Murmur")
+  for (width, height, least_dot) in [(320, 640, 7.0), (375, 740, 9.0), (740, 360, 9.0)] {
+    tab.resize(width, height)
+    expect not tab.overflows_horizontally(css("html, ol, .tin li, .title, .variety"))
+    for box in tab.bounding_boxes(css(":is(.back, .offer) button")) {
+      expect box.width >= 40.0 and box.height >= 40.0
+    }
+
+    dots = tab.bounding_boxes(css("ol :is(.eaten, .missed)"))
+    expect dots.size > 100
+    for i, dot in dots {
+      expect dot.width >= least_dot
+      for other in dots[..i] {
+        expect point.at(dot.x - other.x, dot.y - other.y).length() >= dot.width + 1.0
+      }
+    }
+  }
 }

@@ -1,4 +1,4 @@
-.headings, li { display: grid; grid-template-columns: 2.9rem 8.4rem 1fr 5rem; align-items: center }
+.headings, li { display: grid; grid-template-columns: 2.9rem 8.4rem 1fr 5.1rem; align-items: center }
 
 .headings {
   padding: 0.15rem 0;
@@ -17,7 +17,7 @@
 ol {
   display: grid;
   flex: 1;
-  grid-auto-rows: minmax(1.9rem, 1fr);
+  grid-auto-rows: minmax(2.1rem, 1fr);
   margin: 0;
   padding: 0;
   overflow: hidden;
@@ -36,8 +36,11 @@ li[aria-current="true"] .month { background: var(--red); color: var(--shell) }
   font-size: 0.72rem;
   font-weight: 700;
   letter-spacing: 0.06em;
+  line-height: 1.05;
+  text-align: center;
   text-transform: uppercase;
 }
+.month em { font-size: 0.62rem; font-weight: 400; letter-spacing: 0; text-transform: none }
 
 .spring .month { background: #9dbb6a66 }
 .summer .month { background: #e9bd4a66 }
@@ -57,11 +60,11 @@ li > svg {
 
 line { stroke: var(--crop-ink); stroke-width: 1.7 }
 line.sprout { stroke-width: 0.8 }
-circle { stroke: var(--crop-ink); stroke-width: 1.2 }
+circle { stroke: var(--crop-ink); stroke-width: 1.2; transform-box: fill-box; transform-origin: center }
 .bare { fill: var(--rule); stroke: none }
-.eaten { fill: var(--shell); background: var(--shell) }
-.missed { fill: var(--crop-ink); background: var(--faded) }
-.growing { fill: var(--unripe); stroke: var(--ink); background: var(--unripe) }
+.eaten { fill: var(--shell) }
+.missed { fill: var(--crop-ink) }
+.growing { fill: var(--unripe); stroke: var(--ink) }
 
 .buttons { grid-area: 1 / 4 }
 
@@ -76,18 +79,34 @@ circle { stroke: var(--crop-ink); stroke-width: 1.2 }
   font-style: italic;
 }
 
-.legend i {
-  display: inline-block;
-  width: 0.6rem;
-  height: 0.6rem;
-  margin-right: 0.3rem;
-  border: 1px solid var(--faded);
-  border-radius: 50%;
+.legend svg { display: inline; height: 0.75rem; margin-right: 0.25rem; vertical-align: -0.1rem }
+
+/* This makes room for the larger buttons that style.css gives a finger. */
+@media (width < 64rem), (pointer: coarse) {
+  .headings, li { grid-template-columns: 2.9rem 8.4rem 1fr calc(40px + max(40px, 2.9rem) + 0.5rem) }
+  ol { grid-auto-rows: minmax(46px, 1fr) }
+  li circle:not(.bare) { scale: 1.25 }
 }
 
+/* On a phone the buttons go under the name, and the month is on its side, to leave the dots room. */
 @container (width < 480px) {
-  .headings, li { grid-template-columns: 2.1rem 6.6rem 1fr 5rem }
-  .headings { font-size: 0.56rem; letter-spacing: 0 }
-  .variety { font-size: 0.74rem }
-  .variety small, .month { font-size: 0.64rem }
+  .headings, li { grid-template-columns: 1.15rem 6.9rem 1fr }
+  .headings { font-size: 0.56rem; letter-spacing: 0; white-space: nowrap }
+  .headings > span:first-child { visibility: hidden }
+  ol { grid-auto-rows: minmax(4.9rem, 1fr) }
+  li { grid-template-rows: 1fr 44px }
+  li > svg { grid-row: 1 / 3 }
+  .variety { font-size: 0.76rem }
+  .variety small, .month { font-size: 0.66rem }
+  .buttons { grid-area: 2 / 2; padding-left: 0.4rem }
+  li circle:not(.bare) { scale: 1.6; stroke-width: 0.8 }
+
+  .month {
+    display: flex;
+    grid-row: 1 / 3;
+    align-items: center;
+    gap: 0.3em;
+    rotate: 180deg;
+    writing-mode: vertical-rl;
+  }
 }

@@ -4,7 +4,7 @@ import icons { Icon }
 import page
 import ./almanac { VerseNumber }
 import ./bristles { Place, Side }
-import ./dots { across }
+import ./dots { across, down }
 import ./encore { EncoreButton }
 import ./player
 import ./tune { Tune }
@@ -35,7 +35,9 @@ pub view Calendar() {
     if @year == @this_year { @turned_to = none }
   }
 
+  // At either end the button is only marked as disabled, so that it keeps the focus.
   fn turn_to(wanted: Int) {
+    if wanted < @first_year { return }
     @turned_to = if wanted < @this_year { wanted } else { none }
   }
 
@@ -44,7 +46,7 @@ pub view Calendar() {
     <button
       class="icon small"
       aria-label="Earlier year"
-      disabled={@year == @first_year}
+      aria-disabled={@year == @first_year}
       on.click={turn_to(@year - 1)}
     >
       <Icon name={icons.chevron_left}/>
@@ -53,7 +55,7 @@ pub view Calendar() {
     <button
       class="icon small"
       aria-label="Later year"
-      disabled={@year == @this_year}
+      aria-disabled={@year == @this_year}
       on.click={turn_to(@year + 1)}
     >
       <Icon name={icons.chevron_right}/>
@@ -69,26 +71,39 @@ pub view Calendar() {
     on.focusin={@came_by_keyboard = page.exists("ol .buttons > :focus-visible")}
     on.keydown={if event.key is "Enter" | " " { @came_by_keyboard = true }}
   >
-    for number in almanac.page_of(@year) { <Month number={number}/> }
+    for number in almanac.page_of(@year) {
+      <Month number={number} is_last_years={almanac.year(number) < @year}/>
+    }
   </ol>
   <p class="legend">
-    <span><i class="eaten"></i>"eaten"</span>
-    <span><i class="missed"></i>"left a speck"</span>
-    <span><i class="growing"></i>"growing now"</span>
+    <span><Swatch shown={:eaten}/>"eaten"</span>
+    <span><Swatch shown={:missed}/>"left a speck"</span>
+    <span><Swatch shown={:growing}/>"growing now"</span>
     <span>"Lines lead back to the parent."</span>
   </p>
+}
+
+// A dot from each arm, styled by the same rules as the calendar's own.
+view Swatch(shown: Fate) {
+  <svg viewBox="0 0 24 12" aria-hidden="true">
+    <circle class="low {shown.name}" cx="6" cy="6" r="4.6"/>
+    <circle class="high {shown.name}" cx="18" cy="6" r="4.6"/>
+  </svg>
 }
 
 fn is_row_focused() -> Bool {
   Window.find("ol .buttons > *", "").any(((_, has_focus)) => has_focus)
 }
 
-view Month(number: VerseNumber) {
+view Month(number: VerseNumber, is_last_years: Bool) {
   live sown = player.find_verse(number)
   live child = player.find_verse(number + 1)
 
   <li class={almanac.season(number).name} aria-current={player.heard_number == Int(number)}>
-    <span class="month">{almanac.month(number).first_bytes(3)}</span>
+    <span class="month">
+      {almanac.month(number).first_bytes(3)}
+      if is_last_years { " " <em>"last year"</em> }
+    </span>
     if @sown is some(sown) {
       <span class="variety">
         <b>{sown.name().text()}</b>
@@ -120,22 +135,22 @@ fn origin(verse: Verse) -> Text {
   }
 }
 
-// One arm's bristles, as a row of plants. Its lines begin in the middle of the month above.
+// One arm's bristles, as a row of plants. Its lines begin at the dots of the month above.
 view Bed(sown: Verse, child: Verse?, side: Side) {
   colonies = sown.arm(side).colonies
 
   <g class={side.name}>
     for place in bristles.places {
-      <circle class="bare" cx="{across(side, place)}%" cy="50%" r="1"/>
+      <circle class="bare" cx="{across(side, place)}%" cy="{down(place)}%" r="1"/>
     }
     if sown.number > 1 and not sown.is_sown() {
       for colony in colonies {
         <line
           class.sprout={colony.source != colony.place}
           x1="{across(side, colony.source)}%"
-          y1="-50%"
+          y1="{down(colony.source) - 100.0}%"
           x2="{across(side, colony.place)}%"
-          y2="50%"
+          y2="{down(colony.place)}%"
         />
       }
     }
@@ -143,7 +158,7 @@ view Bed(sown: Verse, child: Verse?, side: Side) {
       <circle
         class={fate(child, side, colony.place).name}
         cx="{across(side, colony.place)}%"
-        cy="50%"
+        cy="{down(colony.place)}%"
         r="{1.3 + F64(colony.ripeness) / 125.0}%"
       />
     }

@@ -38,10 +38,12 @@ test "a year's page begins with its parent, and the pages turn as far as the rec
   expect tab.texts(css(".year")) == ["Year 3"] and tab.is_disabled("Later year")
   expect tab.texts(css(".variety small"))
     == ["No. 24, from No. 23", "No. 25, from No. 24", "No. 26, from No. 25"]
-  expect tab.texts(css(".month"))[..3] == ["Feb", "Mar", "Apr"]
+  expect tab.texts(css(".month"))[..3] == ["Feb last year", "Mar", "Apr"]
+  expect tab.texts(css(".month"))[12] == "Feb"
   tab.click("Earlier year")
   tab.click("Earlier year")
   expect tab.is_disabled("Earlier year") and tab.count(css("li .missed")) == 12 * 5
+  expect tab.count(css(".month em")) == 0
   tab.click("Later year")
   expect tab.texts(css(".year")) == ["Year 2"] and tab.count(css(".variety")) == 13
 }
@@ -60,7 +62,7 @@ test "a ▷ that was reached by the Tab key keeps the calendar on its year" {
   set_time_limit(240s)
   tab = open_saved(grown_garden(11))
   tab.focus("Pause")
-  for _ in 1..=9 { tab.press("tab") }
+  for _ in 1..=11 { tab.press("tab") }
   expect tab.is_focused(role(:button, "Hear No. 5 again"))
   wait_for_harvest(tab, 12)
   expect tab.texts(css(".year")) == ["Year 1"]
@@ -106,5 +108,31 @@ test "the year waits just for a ▷ that the keyboard is on, however the focus g
   expect tab.texts(css(".year")) == [if is_held { "Year 2" } else { "Year 3" }]
   if is_held {
     expect focused.size == 1 and tab.texts(css("li:has(:focus) small")) == focused
+  }
+}
+
+test "turning to the first year or the last keeps the focus, and goes no further" {
+  tab = open_saved(grown_garden(14))
+  for (button, year) in [("Earlier year", "Year 1"), ("Later year", "Year 2")] {
+    tab.press_in(button, "enter")
+    tab.press("enter")
+    expect tab.is_focused(button) and tab.is_disabled(button) and tab.texts(css(".year")) == [year]
+  }
+}
+
+test "a Keep that the keyboard is on holds the year too" {
+  set_time_limit(120s)
+  tab = open_saved(grown_garden(11))
+  tab.press_in("Keep No. 5", "enter")
+  wait_for_harvest(tab, 12)
+  expect tab.texts(css(".year")) == ["Year 1"] and tab.is_focused("Kept No. 5")
+}
+
+test "the legend shows each kind of dot from each arm" {
+  tab = open_garden()
+  for (kind, words) in [
+    ("eaten", "eaten"), ("missed", "left a speck"), ("growing", "growing now"),
+  ] {
+    expect tab.texts(css(".legend span:has(circle.low.{kind}):has(circle.high.{kind})")) == [words]
   }
 }

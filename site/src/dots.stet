@@ -8,6 +8,12 @@ pub fn across(side: Side, place: Place) -> F64 {
   if side == :low { 50.0 - from_middle } else { 50.0 + from_middle }
 }
 
+// A percentage of the row's height. As on the crab, long and short bristles stand in two rows,
+// which keeps neighbors' dots apart.
+pub fn down(place: Place) -> F64 {
+  if bristles.is_long(place) { 38.0 } else { 62.0 }
+}
+
 expect (across(:low, 12), across(:low, 0), across(:high, 0), across(:high, 12))
   == (3.5, 45.5, 54.5, 96.5)
 
@@ -18,8 +24,8 @@ pub view TuneDots(shown: Tune) {
       <circle
         class="{bristle.side.name} {if is_note { "note" } else { "bare" }}"
         cx="{across(bristle.side, bristle.place)}%"
-        cy="50%"
-        r={if is_note { "2.1%" } else { "1" }}
+        cy="{down(bristle.place)}%"
+        r={if is_note { "2.3%" } else { "1" }}
       />
     }
   </svg>

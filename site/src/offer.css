@@ -1,5 +1,5 @@
 /* It has a line to itself, above both sides of the packet. */
-.slip { display: flex; flex-basis: 100%; justify-content: center; margin-bottom: -1rem }
+.slip { container-type: inline-size; display: flex; flex-basis: 100%; justify-content: center; margin-bottom: -1rem }
 
 .slip > * {
   width: min(100%, 38rem);
@@ -16,3 +16,9 @@
 .offer p { display: grid; line-height: 1.1 }
 .offer small { color: var(--faded); font-size: 0.8rem; font-style: italic }
 .name { color: var(--red) }
+
+@container (width < 480px) {
+  .offer { grid-template-columns: 1fr auto }
+  .offer .buttons { grid-area: 1 / 2 }
+  .offer :global(.dots) { grid-column: 1 / 3 }
+}

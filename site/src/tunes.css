@@ -29,3 +29,9 @@ li + li { border-top: 1px solid #c3af8599 }
   background: var(--shell);
   font-size: 0.8rem;
 }
+
+@container (width < 480px) {
+  li { grid-template-columns: 1fr; padding: 0.4rem }
+  .title { display: flex; justify-content: space-between; font-size: 0.95rem }
+  .buttons .action { flex: 1 }
+}
