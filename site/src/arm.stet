@@ -84,7 +84,14 @@ fn seed_for(place: Place, seeds: [Place]) -> Place {
 pub fn Arm.sprout_count(self) -> Int { @colonies.size - @seed_count }
 
 // The oldest comes first.
-pub fn Arm.places(self) -> List<Place> { @colonies.map(colony => colony.place) }
+pub fn Arm.places(self) -> List<Place> {
+  claim result.size == @colonies.size and every i, colony in @colonies { result[i] == colony.place }
+  claim if @sprout_count() >= 1 { is_crop(result, @seed_count) }
+
+  found = @colonies.map(colony => colony.place)
+  prove bristles.places[@fallow] == @fallow and not found.has(@fallow)
+  found
+}
 
 pub fn Arm.has(self, place: Place) -> Bool { @colonies.any(colony => colony.place == place) }
 

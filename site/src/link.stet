@@ -26,15 +26,32 @@ pub fn decode(fragment: Str) -> Tune? {
 
 pub proof fn a_shared_tune_arrives_unchanged(shared: Tune) {
   claim decode(encode(shared)) == shared
+
+  (low, high) = (letters(shared.low), letters(shared.high))
+  (habit, kind) = shared.name.words()
+  prove places(low) == shared.low and places(high) == shared.high
+  prove not low.has('-') and not high.has('-') and not habit.has('-')
+  prove Name.from_words(habit, kind) == shared.name
+  prove encode(shared).strip_prefix(prefix) == "{low}-{high}-{habit}-{kind}"
+  prove "{low}-{high}-{habit}-{kind}".cut('-') == (low, some("{high}-{habit}-{kind}"))
+  prove "{high}-{habit}-{kind}".cut('-') == (high, some("{habit}-{kind}"))
+  prove "{habit}-{kind}".cut('-') == (habit, some(kind))
 }
 
 fn letters(written: [Place]) -> Text {
+  claim result.size == written.size and every i, place in written { Int(result[i]) == 97 + place }
+
   var text = ""
   for place in written { text.push(u8(place) + 'a') }
   text
 }
 
 fn places(text: Str) -> List<Place>? {
+  claim if every letter in text.bytes { 'a' <= letter <= 'm' } { result is not none }
+  claim if result is some(found) {
+    found.size == text.size and every i, place in found { Int(text[i]) == 97 + place }
+  }
+
   var found = List<Place>()
   for letter in text.bytes { found.push(try Place.of(Int(letter) - Int('a'))) }
   found

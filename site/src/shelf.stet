@@ -15,17 +15,44 @@ live saved = storage.slot(key, Tin(), area: area)
 pub live contents = @saved.value
 pub live is_damaged = @saved.is_unreadable
 
+// A tab that was frozen may have missed another's change.
+pub fn catch_up() { @saved.read_again() }
+
 pub data NotSaved {}
 
-pub fn keep(wanted: Tune) { change(it => it.keep(wanted)) }
+pub fn keep(wanted: Tune) {
+  claim before Storage.set_if_unchanged(_, _, was, now) { loses_no_other(was, now, none) }
 
-pub fn throw_out(unwanted: Tune) { change(it => it.throw_out(unwanted)) }
+  change(it => it.keep(wanted))
+}
+
+pub fn throw_out(unwanted: Tune) {
+  claim before Storage.set_if_unchanged(_, _, was, now) { loses_no_other(was, now, unwanted) }
+
+  change(it => it.throw_out(unwanted))
+}
+
+// Whether the text that's saved still has each tune that could be read from the one it replaces.
+spec fn loses_no_other(was: Str?, now: Str, unwanted: Tune?) -> Bool {
+  text = was else return true
+  every earlier: Tin {
+    if json.means(text, earlier) {
+      any later: Tin {
+        json.spells(now, later) and every kept in earlier.tunes {
+          later.tunes.has(kept) or (unwanted is some(thrown) and kept.is_same(thrown))
+        }
+      }
+    }
+  }
+}
 
 // Changes the tin as it's saved now, which may be newer than what this tab has heard of.
 fn change<E>(make_change: fn(edit Tin) fails E) {
-  @saved.read_again()
+  // It leaves the calendar alone.
+  claim before Storage.set(_, written, _) { written == "tin.unread" or written == "tin" }
+
   text = Storage.get(area, key)
-  found = if text is some(written) { json.try_decode<Tin>(written) } else { none }
+  found = if text is some(there) { json.try_decode<Tin>(there) } else { none }
   before = found else Tin()
   var changed = copy before
   make_change(edit changed)

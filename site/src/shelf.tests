@@ -159,3 +159,10 @@ test "a tin that's damaged while the page is open is announced too" {
   tab.store(:unsent, "tin", "kelp")
   expect notices(tab) == [damage_notice]
 }
+
+test "a tab that missed the tin's last change catches up when its Keep is refused" {
+  tab = open_saved(grown_garden(26))
+  tab.store(:unsent, "tin", "\{\"tunes\":{json.encode(grown_tunes(24))}}", is_heard: false)
+  tab.click("Keep No. 26")
+  expect tab.is_visible(full_notice) and tin_names(tab).size == 24
+}

@@ -1,6 +1,8 @@
 import random
 import ./garden { Garden }
+import ./helpers
 import ./pose { Pose }
+import ./tune { Tune }
 
 const elbow = Bristle { side: :high, place: 0 }
 const a_sway = List.filled_by(rhythm.sway, beat => Motion.swaying(beat))
@@ -65,10 +67,14 @@ test "the further right a bristle is drawn, the further right it's heard" {
 test "an hour has no silence of three seconds, and never more than twelve notes ringing" {
   set_time_limit(120s)
   current: Current = each(-2..=2)
+
+  // This tune's ten notes are crowded together where the crab turns round.
+  sown: Tune? = each(none, helpers.tune_on([0, 3, 1, 2, 4], [12, 11, 9, 10, 8]))
   longest_ringing = Instrument { voice: :glass }
   var rng = random.new(current), growing = Garden(7)
   var last_sound = 0.0, endings = List<F64>()
   for beat in 0..13_334 {
+    growing.sow(if beat % 600 < 400 { copy sown } else { none })
     growing.advance(current, rng.below(1_000_000))
     heard = longest_ringing.tones(growing.motion, growing.heard(), current)
     for played in heard.sorted_by(it => it.delay) {

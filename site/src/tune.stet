@@ -43,7 +43,12 @@ pub fn Tune.has(self, bristle: Bristle) -> Bool { @places(bristle.side).has(bris
 pub fn Tune.is_same(self, other: Tune) -> Bool {
   claim result == every bristle: Bristle { @has(bristle) == other.has(bristle) }
 
-  bristles.places.all(
-    place => @low.has(place) == other.low.has(place) and @high.has(place) == other.high.has(place)
-  )
+  for side in Side.all {
+    for place in bristles.places {
+      bristle = Bristle { side, place }
+      if @has(bristle) != other.has(bristle) { return false }
+    }
+  }
+
+  true
 }

@@ -132,6 +132,7 @@ action ask_to_throw_out(unwanted: Tune) {
   )
   if not is_sure { return }
 
+  shelf.catch_up()
   row = shelf.contents.tunes.find(unwanted)
   shelf.throw_out(unwanted) catch _ {
     toasts.show("The tin couldn't be saved, so that tune is still in it.", kind: :warning)
@@ -161,6 +162,7 @@ pub view KeepButton(wanted: Tune, title: Str) {
 }
 
 fn keep(wanted: Tune) {
+  shelf.catch_up()
   shelf.keep(wanted) catch e {
     reason = match e {
       tin.Full(_) => "The tin is full. Throw a tune out to make room."
