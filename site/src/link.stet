@@ -32,10 +32,8 @@ pub proof fn a_shared_tune_arrives_unchanged(shared: Tune) {
   prove places(low) == shared.low and places(high) == shared.high
   prove not low.has('-') and not high.has('-') and not habit.has('-')
   prove Name.from_words(habit, kind) == shared.name
-  prove encode(shared).strip_prefix(prefix) == "{low}-{high}-{habit}-{kind}"
   prove "{low}-{high}-{habit}-{kind}".cut('-') == (low, some("{high}-{habit}-{kind}"))
   prove "{high}-{habit}-{kind}".cut('-') == (high, some("{habit}-{kind}"))
-  prove "{habit}-{kind}".cut('-') == (habit, some(kind))
 }
 
 fn letters(written: [Place]) -> Text {
