@@ -31,8 +31,9 @@ p { margin: 0 }
 @media (width >= 64rem) {
   html { font-size: clamp(0.79rem, min(2.1vh, 1.23vw), 1.5rem) }
 
-  /* The crab stays in view while the back is scrolled to the end of a full tin. */
-  .front { position: sticky; top: 0.5rem; align-self: start }
+  /* The crab stays in view while the back is scrolled to the end of a full tin. In a window
+     that's too short for the whole front, its top gives way, so the controls can be reached. */
+  .front { position: sticky; top: min(0.5rem, 100dvh - 47.5rem); align-self: start }
 }
 
 main {

@@ -1,8 +1,9 @@
-// The back of the packet: the calendar, and the growing advice.
+// The back of the packet: the calendar, the seed tin, and the growing advice.
 import widgets/dialog
 import ./calendar { Calendar }
 import ./player
 import ./shed
+import ./shelf
 import ./tone { Voice }
 import ./tunes { SeedTin }
 import ./tuning { Tuning }
@@ -38,6 +39,7 @@ pub view Back() {
     <p class="flap">"Yeti Crab · Kiwa puravida · A Hardy Perennial"</p>
     <div class="frame" tabindex="-1">
       <DamageNotice/>
+      <TinDamageNotice/>
       if player.is_supplanted { <Supplanted/> }
       <Calendar/>
       <SeedTin/>
@@ -57,6 +59,24 @@ view DamageNotice() {
   if @is_showing {
     <div class="notice">
       <p role="alert">"The saved calendar couldn't be read, so a new packet was sown."</p>
+      <button class="small" on.click={@is_showing = false}>"Dismiss"</button>
+    </div>
+  }
+}
+
+view TinDamageNotice() {
+  var is_showing = false
+
+  // The notice stays after a Keep has replaced the damaged tin.
+  task notice_damage {
+    run while shelf.is_damaged
+
+    @is_showing = true
+  }
+
+  if @is_showing {
+    <div class="notice">
+      <p role="alert">"The saved tin couldn't be read, so it starts empty."</p>
       <button class="small" on.click={@is_showing = false}>"Dismiss"</button>
     </div>
   }

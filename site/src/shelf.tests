@@ -7,7 +7,7 @@ import ./speaker { Speaker }
 
 with test_tabs, Speaker = FakeSpeaker {}
 
-const damage_notice = "The saved tin couldn't be read, so this one starts empty."
+const damage_notice = "The saved tin couldn't be read, so it starts empty."
 const full_notice = "The tin is full. Throw a tune out to make room."
 const unsaved_notice = "The tin couldn't be saved, so that tune wasn't kept."
 
@@ -147,8 +147,8 @@ test "a damaged tin is announced and set aside, and leaves the calendar alone" {
   tab.set_storage_full(false)
   tab.click("Keep No. 13")
   expect tab.stored(:unsent, "tin.unread") == damaged and notices(tab) == [damage_notice]
-  tab.click(css(".tin .notice button"))
-  expect notices(tab).is_empty()
+  tab.press_in(css(".notice button"), "enter")
+  expect notices(tab).is_empty() and tab.is_focused(css(".back .frame"))
   tab.reload()
   expect notices(tab).is_empty() and tin_names(tab) == ["Woolly Nocturne"]
 }

@@ -18,7 +18,6 @@ pub view SeedTin() {
       <h2>"Seed Tin"</h2>
       <b>"{@tunes.size} of {tin.capacity}"</b>
     </header>
-    <DamageNotice/>
     <p class="hint" class.waiting={player.waiting is not none} role="status">
       if player.waiting is some(next) {
         "{next.name.text()} is waiting to be No. {player.verse.number + 1}."
@@ -34,24 +33,6 @@ pub view SeedTin() {
       </ul>
     }
   </section>
-}
-
-view DamageNotice() {
-  var is_showing = false
-
-  // The notice stays after a Keep has replaced the damaged tin.
-  task notice_damage {
-    run while shelf.is_damaged
-
-    @is_showing = true
-  }
-
-  if @is_showing {
-    <div class="notice">
-      <p role="alert">"The saved tin couldn't be read, so this one starts empty."</p>
-      <button class="small" on.click={@is_showing = false}>"Dismiss"</button>
-    </div>
-  }
 }
 
 view KeptTune(kept: Tune) {
