@@ -1,5 +1,5 @@
 #!/bin/sh
-# Runs site/test/tin.js, which takes about a minute, and so is left out of `stet test --scripts`.
+# Runs site/test/tin.js, which would take listen.mjs to over a minute in `stet test --scripts`.
 set -e
 cd "$(dirname "$0")/../.."
 stet build
