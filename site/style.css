@@ -29,7 +29,7 @@ p { margin: 0 }
 
 /* Where the two sides can lie next to each other, the whole print is scaled to fit the window. */
 @media (width >= 64rem) {
-  html { font-size: clamp(0.79rem, min(2.1vh, 1.23vw), 1.5rem) }
+  html { font-size: clamp(0.79rem, min(2.05vh, 1.23vw), 1.5rem) }
 
   /* The crab stays in view while the back is scrolled to the end of a full tin. In a window
      that's too short for the whole front, its top gives way, so the controls can be reached. */

@@ -22,6 +22,7 @@ claim never uses Storage.set except [
   shed.replace_harvests,
   shed.choose_tuning,
   shed.choose_voice,
+  shed.choose_volume,
   shelf.keep,
   shelf.throw_out,
 ]

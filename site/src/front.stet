@@ -3,6 +3,8 @@ import icons { Icon }
 import ./advice
 import ./player
 import ./scene { Scene }
+import ./shed
+import ./volume
 
 pub view Front() {
   <section class="packet front" aria-label="Front of the packet">
@@ -45,6 +47,19 @@ view Controls() {
         <Icon name={icons.volume_2}/>"Listen"
       }
     </button>
+    <div class="volume">
+      <p aria-hidden="true"><b>"Volume "</b>{volume.describe(shed.volume)}</p>
+      <input
+        type="range"
+        aria-label="Volume"
+        aria-valuetext={volume.describe(shed.volume)}
+        min="0"
+        max="100"
+        step="5"
+        value={shed.volume}
+        on.input={shed.choose_volume(value)}
+      />
+    </div>
     <div class="current">
       <p aria-hidden="true"><b>"Current "</b>{advice.describe(player.flow)}</p>
       <input

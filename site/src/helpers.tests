@@ -10,12 +10,14 @@ import ./speaker { Speaker }
 import ./tone { Tone }
 import ./tune { Tune }
 import ./verse { Verse }
+import ./volume { Volume }
 
 pub data FakeSpeaker { works: Bool = true }
 
 pub FakeSpeaker is Speaker {
-  fn switch_on(self) -> Bool { @works }
+  fn switch_on(self, _setting: Volume) -> Bool { @works }
   fn switch_off(self) {}
+  fn set_volume(self, _setting: Volume) {}
   fn keep_awake(self) -> Bool { @works }
   fn play(self, _tone: Tone, _seconds_from_now: F64) {}
 }

@@ -116,13 +116,21 @@ pub fn toggle_sound() {
 }
 
 fn listen() {
-  @sound = if Speaker.switch_on() { :on } else { :unavailable }
+  @sound = if Speaker.switch_on(shed.volume) { :on } else { :unavailable }
   @pace = :going
 }
 
 fn mute() {
   Speaker.switch_off()
   @sound = :off
+}
+
+// It may have been changed in another tab.
+task follow_volume {
+  run while @sound == :on
+  restart on shed.volume
+
+  Speaker.set_volume(shed.volume)
 }
 
 pub fn toggle_encore(wanted: Request) {

@@ -5,6 +5,7 @@ import ./record { Saved }
 import ./tone { Instrument, Voice }
 import ./tuning { Tuning }
 import ./verse { Verse }
+import ./volume { Volume, full }
 
 // Harvests that can't be resumed count as unreadable, so that storage keeps a copy of them.
 fn read_saved(text: Str) -> Saved? {
@@ -34,3 +35,10 @@ pub live instrument = @chosen.value
 pub fn choose_tuning(wanted: Tuning) { @chosen.change(it => it.tuning = wanted) }
 
 pub fn choose_voice(wanted: Voice) { @chosen.change(it => it.voice = wanted) }
+
+// This has its own slot, so a volume that can't be read doesn't take the tuning and voice with it.
+live saved_volume = storage.slot<Volume>("volume", full)
+
+pub live volume = @saved_volume.value
+
+pub fn choose_volume(wanted: Volume) { @saved_volume.set(wanted) }

@@ -2,11 +2,15 @@
 import browser
 import random
 import ./tone { Partial, Tone }
+import ./volume { Volume, gain }
 
 pub port Speaker {
   // Answers false if this browser can't make sound.
-  switch_on() -> Bool
+  switch_on(setting: Volume) -> Bool
   switch_off()
+
+  // This is only for sound that's on, since it would undo `switch_off`.
+  set_volume(setting: Volume)
 
   // Answers false while the device has taken the sound away, and asks to have it back.
   keep_awake() -> Bool
@@ -16,21 +20,23 @@ pub port Speaker {
 pub data WebAudio {}
 
 pub WebAudio is Speaker {
-  fn switch_on(self) -> Bool { start() }
+  fn switch_on(self, setting: Volume) -> Bool { start(setting) }
   fn switch_off(self) { fade_to(0.0) }
+  fn set_volume(self, setting: Volume) { fade_to(gain(setting)) }
   fn keep_awake(self) -> Bool { stay_running() }
   fn play(self, tone: Tone, seconds_from_now: F64) { schedule(tone, seconds_from_now) }
 }
 
-// Tones go in at `input`, and everything leaves through `volume`.
-data Mixer { context: AudioContext, input: GainNode, volume: GainNode }
+// Tones go in at `input`, and everything leaves through `output`. That comes after the echo and the
+// limiter, so turning it down softens every sound alike.
+data Mixer { context: AudioContext, input: GainNode, output: GainNode }
 
 // A browser allows sound only after a click or a key press, so this is made when it's first needed.
 var mixer: Mixer? = none
 
-fn start() -> Bool {
+fn start(setting: Volume) -> Bool {
   if @mixer is none and window.supports("AudioContext") { @mixer = new_mixer(AudioContext()) }
-  fade_to(1.0)
+  fade_to(gain(setting))
   wake()
   @mixer is not none
 }
@@ -52,7 +58,7 @@ action wake() {
 
 fn fade_to(level: F64) {
   if @mixer is some(mixer) {
-    mixer.volume.gain.set_target_at_time(level, mixer.context.current_time, 0.04)
+    mixer.output.gain.set_target_at_time(level, mixer.context.current_time, 0.04)
   }
 }
 
@@ -61,14 +67,14 @@ fn new_mixer(context: AudioContext) -> Mixer {
   echo = ConvolverNode(context, buffer: cavern(context))
   echo_level = GainNode(context, gain: 0.3)
   limiter = DynamicsCompressorNode(context, threshold: -9, knee: 8, ratio: 12)
-  volume = GainNode(context, gain: 0)
+  output = GainNode(context, gain: 0)
   input.connect(limiter)
   input.connect(echo)
   echo.connect(echo_level)
   echo_level.connect(limiter)
-  limiter.connect(volume)
-  volume.connect(context.destination)
-  Mixer { context, input, volume }
+  limiter.connect(output)
+  output.connect(context.destination)
+  Mixer { context, input, output }
 }
 
 // The echo of a large, dark place: muffled noise that dies away over three seconds.
