@@ -7,6 +7,11 @@ export async function click(label) {
   await wait(0);
 }
 
+export async function press(label) {
+  document.querySelector(`[aria-label='${label}']`).click();
+  await wait(0);
+}
+
 export const range = (from, to) => Array.from({ length: to - from }, (_, i) => from + i);
 export const between = (samples, from, to) => samples.subarray(from * sampleRate, to * sampleRate);
 export const peak = samples => samples.reduce((most, it) => Math.max(most, Math.abs(it)), 0);

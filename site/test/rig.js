@@ -2,7 +2,7 @@
 // the same on every run, and an AudioContext that records. So a slow machine hears the same sound.
 window.rig = (() => {
   const sampleRate = 24_000;
-  const longestRecording = 60;
+  let longestRecording = 60;
 
   let now = 0;
   let lastTimer = 0;
@@ -32,7 +32,7 @@ window.rig = (() => {
     currentTime = 0;
 
     constructor() {
-      super(2, longestRecording * sampleRate, sampleRate);
+      super(3, longestRecording * sampleRate, sampleRate);
       recorder = this;
     }
 
@@ -90,13 +90,26 @@ window.rig = (() => {
     ConvolverNode.prototype.connect = next => next;
   }
 
+  // Also records what leaves the limiter, in mono, which is the sound before Mute and the volume.
+  // This too has to come before the sound is first switched on.
+  function tapLimiter(seconds) {
+    longestRecording = seconds;
+    const { connect } = AudioNode.prototype;
+    DynamicsCompressorNode.prototype.connect = function (next) {
+      const third = new ChannelMergerNode(this.context, { numberOfInputs: 3 });
+      connect.call(this, third, 0, 2).connect(this.context.destination);
+      return connect.call(this, next);
+    };
+  }
+
   const recordedTime = () => recorder.currentTime;
 
   // All that has reached the speakers since the sound was first switched on.
   async function recording() {
     const sound = await recorder.startRendering();
-    return { left: sound.getChannelData(0), right: sound.getChannelData(1) };
+    const [left, right, tapped] = [0, 1, 2].map(channel => sound.getChannelData(channel));
+    return { left, right, tapped };
   }
 
-  return { sampleRate, wait, doze, interrupt, setHidden, omitEcho, recordedTime, recording };
+  return { sampleRate, wait, doze, interrupt, setHidden, omitEcho, tapLimiter, recordedTime, recording };
 })();

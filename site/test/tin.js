@@ -1,5 +1,5 @@
 // Uses the seed tin on the built site, for longer than a page test can afford.
-import { beat, check, click, runChecks } from "./ear.js";
+import { beat, check, click, press, runChecks } from "./ear.js";
 
 const { wait } = window.rig;
 
@@ -7,11 +7,6 @@ const all = (selector, within = document) => [...within.querySelectorAll(selecto
 const harvests = () => JSON.parse(localStorage.getItem("garden"))?.harvests ?? [];
 const dots = (row, selector) => all(selector, row).map(dot => dot.getAttribute("cx")).sort();
 const tin = () => all(".tin li").map(row => `${row.querySelector(".name").textContent} ${dots(row, ".note")}`);
-
-async function press(label) {
-  document.querySelector(`[aria-label='${label}']`).click();
-  await wait(0);
-}
 
 async function waitForHarvest(number) {
   while ((harvests().at(-1)?.number ?? 0) < number) await wait(20 * beat);
