@@ -12,3 +12,6 @@
 
 .encore:hover { background: var(--shell) }
 .encore.requested { background: var(--red); color: var(--shell) }
+
+/* It's as wide for Hear as for Stop, so its neighbors stay put. */
+.primary { gap: 0.3rem; width: 4.8rem; height: 2rem; min-height: 0; padding: 0; font-size: 0.95rem }

@@ -5,6 +5,9 @@ import ./stage { Request }
 
 pub view EncoreButton(wanted: Request, title: Str) {
   is_requested = player.requested == wanted
+
+  // On a link's offer, it's what a visitor should press first.
+  is_prominent = wanted is :offered(_)
   label = if is_requested {
     "Stop {title}"
   } else if wanted is :harvest(_) {
@@ -14,12 +17,13 @@ pub view EncoreButton(wanted: Request, title: Str) {
   }
 
   <button
-    class="encore"
+    class={if is_prominent { "primary" } else { "encore" }}
     class.requested={is_requested}
     aria-label={label}
     data-tip={label}
     on.click={player.toggle_encore(wanted)}
   >
     <Icon name={if is_requested { icons.square } else { icons.play }}/>
+    if is_prominent { if is_requested { "Stop" } else { "Hear" } }
   </button>
 }

@@ -74,6 +74,28 @@ test "the offer's Keep says when the tin is full" {
   expect tab.is_visible("Keep the offered Wild Air") and not tin_names(tab).has("Wild Air")
 }
 
+test "the offer's largest button, and its only red one, says Hear, or Stop while it plays" {
+  set_time_limit(120s)
+  tab = open_blank_tab()
+  tab.resize(390, 800)
+  tab.visit("/#tune=agb-cgkdefh-Midnight-Hornpipe")
+  tab.set_frame_rate(1)
+  button = css(".offer .primary")
+  for word in ["Hear", "Stop", "Hear"] {
+    expect tab.texts(button) == [word]
+    expect tab.name_of(button) == "{word} the offered Midnight Hornpipe"
+    box = tab.bounding_box(button)
+    for other in tab.bounding_boxes(css(".offer button:not(.primary)")) {
+      expect box.width > other.width and box.height >= other.height
+    }
+
+    tab.click(button)
+  }
+
+  wait(beat_length * 66)
+  expect tab.texts(button) == ["Hear"]
+}
+
 test "the offer is in view at once, and Dismiss hands the keyboard on and saves nothing" {
   set_time_limit(120s)
   (width, height) = each((320, 568), (375, 667), (1366, 650))
