@@ -13,11 +13,13 @@
 .arms { display: flex; justify-content: space-around }
 .arms span { color: var(--crop) }
 
-/* The rows have to be equally high, for each one's lines to meet the dots above it. */
+/* The verses' rows have to be equally high, for each one's lines to meet the dots above it. */
 ol {
+  --row-height: 2.1rem;
+
   display: grid;
   flex: 1;
-  grid-auto-rows: minmax(2.1rem, 1fr);
+  grid-auto-rows: minmax(var(--row-height), 1fr);
   margin: 0;
   padding: 0;
   overflow: hidden;
@@ -84,7 +86,7 @@ circle { stroke: var(--crop-ink); stroke-width: 1.2; transform-box: fill-box; tr
 /* This makes room for the larger buttons that style.css gives a finger. */
 @media (width < 64rem), (pointer: coarse) {
   .headings, li { grid-template-columns: 2.9rem 8.4rem 1fr calc(40px + max(40px, 2.9rem) + 0.5rem) }
-  ol { grid-auto-rows: minmax(46px, 1fr) }
+  ol { --row-height: 46px }
   li circle:not(.bare) { scale: 1.25 }
 }
 
@@ -93,7 +95,7 @@ circle { stroke: var(--crop-ink); stroke-width: 1.2; transform-box: fill-box; tr
   .headings, li { grid-template-columns: 1.15rem 6.9rem 1fr }
   .headings { font-size: 0.56rem; letter-spacing: 0; white-space: nowrap }
   .headings > span:first-child { visibility: hidden }
-  ol { grid-auto-rows: minmax(4.9rem, 1fr) }
+  ol { --row-height: 4.9rem }
   li { grid-template-rows: 1fr 44px }
   li > svg { grid-row: 1 / 3 }
   .variety { font-size: 0.76rem }
@@ -109,4 +111,24 @@ circle { stroke: var(--crop-ink); stroke-width: 1.2; transform-box: fill-box; tr
     rotate: 180deg;
     writing-mode: vertical-rl;
   }
+}
+
+/* On a phone, upright or on its side, an empty month is just one line, so the tin is soon reached. */
+@media (width < 500px), (width < 64rem) and (height < 500px) {
+  ol { grid-auto-rows: auto }
+  li { height: var(--row-height) }
+  .blank { display: flex; height: calc(0.4 * var(--row-height)) }
+
+  .blank .month {
+    display: flex;
+    align-items: center;
+    gap: 0.3em;
+    min-width: 2.9rem;
+    padding-inline: 0.4rem;
+    rotate: none;
+    writing-mode: horizontal-tb;
+  }
+
+  /* The oldest harvest's parent is gone, and its lines would cross the short rows above. */
+  .blank + li > svg { overflow: hidden }
 }

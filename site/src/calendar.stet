@@ -99,7 +99,11 @@ view Month(number: VerseNumber, is_last_years: Bool) {
   live sown = player.find_verse(number)
   live child = player.find_verse(number + 1)
 
-  <li class={almanac.season(number).name} aria-current={player.heard_number == Int(number)}>
+  <li
+    class={almanac.season(number).name}
+    class.blank={@sown is none}
+    aria-current={player.heard_number == Int(number)}
+  >
     <span class="month">
       {almanac.month(number).first_bytes(3)}
       if is_last_years { " " <em>"last year"</em> }

@@ -136,3 +136,29 @@ test "the legend shows each kind of dot from each arm" {
     expect tab.texts(css(".legend span:has(circle.low.{kind}):has(circle.high.{kind})")) == [words]
   }
 }
+
+test "on a phone, empty months are at most half as tall, and a new one's lines meet its parent" {
+  set_time_limit(120s)
+  (width, height) = each((390, 800), (800, 390))
+  tab = open_garden()
+  tab.resize(width, height)
+  tab.visit("/#tune=agb-cgkdefh-Midnight-Hornpipe")
+  tab.set_frame_rate(1)
+  rows = tab.bounding_boxes(css("ol > li"))
+  expect rows.size == 12 and rows[1..].all(it => it.height <= rows[0].height / 2.0)
+  expect tab.texts(css(".blank .month")).join(" ") == "Apr May Jun Jul Aug Sep Oct Nov Dec Jan Feb"
+  expect not tab.overflows_horizontally(css(".month"))
+  expect tab.bounding_boxes(css(".month")).all(it => it.height >= 16.0)
+
+  wait_for_harvest(tab, 1)
+  grown = tab.bounding_boxes(css("ol > li"))
+  expect grown[..3].map(it => it.height) == [rows[0].height, rows[0].height, rows[2].height]
+  specks = tab.bounding_boxes(css("ol > li:nth-child(1) .missed"))
+  lines = tab.bounding_boxes(css("ol > li:nth-child(2) line"))
+  expect lines.size == 5
+  for line in lines {
+    expect specks.any(it => {
+      (it.x + it.width / 2.0).is_near(line.x, 1.5) and (it.y + it.height / 2.0).is_near(line.y, 1.5)
+    })
+  }
+}
