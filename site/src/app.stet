@@ -30,6 +30,11 @@ claim never uses Storage.set except [
 // Only the beat gives the speaker a tone.
 claim never uses Speaker.play except [player.sound_beat]
 
+// After Mute, only Listen or a ▷ brings the sound back, and always at the slider's level.
+claim never uses Speaker.switch_on except [player.toggle_sound, player.toggle_encore]
+claim before Speaker.switch_on(setting) { setting == shed.volume }
+claim before Speaker.set_volume(setting) { player.sound == :on and setting == shed.volume }
+
 view Page() {
   <main class="light">
     <Offer/>

@@ -24,6 +24,8 @@ pub view EncoreButton(wanted: Request, title: Str) {
     on.click={player.toggle_encore(wanted)}
   >
     <Icon name={if is_requested { icons.square } else { icons.play }}/>
-    if is_prominent { if is_requested { "Stop" } else { "Hear" } }
+    if is_prominent {
+      if is_requested { "Stop" } else { "Hear" }
+    }
   </button>
 }

@@ -74,7 +74,7 @@ test "the offer's Keep says when the tin is full" {
   expect tab.is_visible("Keep the offered Wild Air") and not tin_names(tab).has("Wild Air")
 }
 
-test "the offer's largest button, and its only red one, says Hear, or Stop while it plays" {
+test "the offer's largest button is its primary one, and says Hear, or Stop while it plays" {
   set_time_limit(120s)
   tab = open_blank_tab()
   tab.resize(390, 800)

@@ -127,10 +127,9 @@ fn mute() {
 
 // It may have been changed in another tab.
 task follow_volume {
-  run while @sound == :on
   restart on shed.volume
 
-  Speaker.set_volume(shed.volume)
+  if @sound == :on { Speaker.set_volume(shed.volume) }
 }
 
 pub fn toggle_encore(wanted: Request) {

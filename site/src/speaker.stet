@@ -57,6 +57,9 @@ action wake() {
 }
 
 fn fade_to(level: F64) {
+  // Nothing is ever made louder than the limiter left it.
+  proved require 0.0 <= level <= 1.0
+
   if @mixer is some(mixer) {
     mixer.output.gain.set_target_at_time(level, mixer.context.current_time, 0.04)
   }

@@ -52,7 +52,7 @@ test "the slider presses nothing, and Listen and ▷ sound at its level without 
   tab.click("Mute")
   tab.type("Volume", "100")
   wait(1s)
-  expect tab.is_visible("Listen") and slid_to().all(it => it == 30)
+  expect tab.is_visible("Listen") and slid_to().is_empty()
   tab.click("Listen")
   expect switched_on_at() == [30, 100] and shows(tab, 100)
 }
