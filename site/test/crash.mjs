@@ -76,3 +76,37 @@ check("after a crash, a quick Throw out takes just its own tune", async browser 
   await throwOut(tab, "Early Air");
   await expectNowAndAfterARestart(browser, tab, ["Pale Lullaby", "Hardy Reel"]);
 });
+
+// Each visit starts before the disk has answered, and ends in a crash. If it ends with a Keep, that
+// comes the moment that the button says Kept.
+for (const seed of [1, 6]) {
+  check(`through crash after crash, the tin has what was kept and not thrown out (seed ${seed})`, async browser => {
+    let luck = seed;
+    const oneOf = choices => choices[((luck = (luck * 48_271) % 2_147_483_647) >> 8) % choices.length];
+
+    await crashAfterAThirdTune(browser);
+    let kept = ["Pale Lullaby", "Hardy Reel", "Early Air"];
+    let thrown;
+    for (let visit = 0; visit < 6; visit++) {
+      const tab = await browser.newTab();
+      await tab.prepare(slowDisk, oneOf([300, 600]));
+      const wanted = oneOf([thrown, oneOf(Object.keys(sprouts))].filter(Boolean));
+      await tab.visit(linkTo(wanted));
+      thrown = oneOf([undefined, oneOf(kept)]);
+      if (thrown) {
+        await throwOut(tab, thrown);
+        await sleep(2500);
+        kept = kept.filter(it => it !== thrown);
+      } else {
+        await keep(tab, wanted);
+        if (!kept.includes(wanted)) kept.unshift(wanted);
+      }
+      await browser.kill();
+    }
+
+    const tab = await browser.newTab();
+    await tab.visit("/");
+    await sleep(2000);
+    expectSame(await tin(tab), kept);
+  });
+}
