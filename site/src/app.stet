@@ -27,6 +27,10 @@ claim never uses Storage.set except [
   shelf.throw_out,
 ]
 
+// After a crash, the tin may lack a tune at first, and saving it then would lose that for good.
+claim before shelf.keep(_) { shelf.catch_up returned _ }
+claim before shelf.throw_out(_) { shelf.catch_up returned _ }
+
 // Only the beat gives the speaker a tone.
 claim never uses Speaker.play except [player.sound_beat]
 

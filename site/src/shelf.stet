@@ -15,8 +15,27 @@ live saved = storage.slot(key, Tin(), area: area)
 pub live contents = @saved.value
 pub live is_damaged = @saved.is_unreadable
 
-// A tab that was frozen may have missed another's change.
-pub fn catch_up() { @saved.read_again() }
+// The tin that a crash would leave. It's none until the disk has given back what the last one took.
+var on_disk: Tin? = none
+
+// Storage doesn't say when it has put this area back, or copied it to the disk. But its calls to
+// the disk take turns, so any later one ends after those, whatever it finds.
+task wait_for_disk {
+  restart on @contents
+
+  _ = await Storage.get_file(key)
+  @on_disk = @contents
+}
+
+pub fn is_kept(wanted: Tune) -> Bool {
+  @contents.has(wanted) and @on_disk is some(safe) and safe.has(wanted)
+}
+
+// Waits for what a crash took. A tab that was frozen may also have missed another's change.
+pub fn catch_up() {
+  await until @on_disk is not none
+  @saved.read_again()
+}
 
 pub data NotSaved {}
 

@@ -113,7 +113,7 @@ action ask_to_throw_out(unwanted: Tune) {
   )
   if not is_sure { return }
 
-  shelf.catch_up()
+  await shelf.catch_up()
   row = shelf.contents.tunes.find(unwanted)
   shelf.throw_out(unwanted) catch _ {
     toasts.show("The tin couldn't be saved, so that tune is still in it.", kind: :warning)
@@ -130,7 +130,7 @@ action ask_to_throw_out(unwanted: Tune) {
 
 // Once the tune is kept, this isn't disabled outright, since that would take its focus away.
 pub view KeepButton(wanted: Tune, title: Str) {
-  live is_kept = shelf.contents.has(wanted)
+  live is_kept = shelf.is_kept(wanted)
 
   <button
     class="action keep"
@@ -142,8 +142,10 @@ pub view KeepButton(wanted: Tune, title: Str) {
   </button>
 }
 
-fn keep(wanted: Tune) {
-  shelf.catch_up()
+action keep(wanted: Tune) {
+  queue if running
+
+  await shelf.catch_up()
   shelf.keep(wanted) catch e {
     reason = match e {
       tin.Full(_) => "The tin is full. Throw a tune out to make room."

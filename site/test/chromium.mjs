@@ -55,16 +55,13 @@ class Tab {
     await this.until(() => document.querySelector("main") !== null);
   }
 
-  // Clicks a button with the mouse as soon as it's drawn. It's named by its label or its words.
-  async click(name) {
-    const middle = name => {
-      const button = [...document.querySelectorAll("button")].find(it => (it.ariaLabel ?? it.textContent.trim()) === name);
-      button?.scrollIntoView({ block: "nearest" });
-      const box = button?.getBoundingClientRect();
-      return box && { x: box.x + box.width / 2, y: box.y + box.height / 2 };
-    };
-    await this.until(middle, name);
-    const point = await this.run(middle, name);
+  // Clicks an element with the mouse as soon as it's drawn.
+  async click(selector) {
+    await this.until(selector => document.querySelector(selector) !== null, selector);
+    const point = await this.run(selector => {
+      const box = document.querySelector(selector).getBoundingClientRect();
+      return { x: box.x + box.width / 2, y: box.y + box.height / 2 };
+    }, selector);
     for (const type of ["mousePressed", "mouseReleased"]) {
       await this.send("Input.dispatchMouseEvent", { type, ...point, button: "left", clickCount: 1 });
     }

@@ -26,23 +26,35 @@ function slowDisk(delay) {
   };
 }
 
+// The crab starts paused in this, which leaves the processor to the other checks.
+async function stillTab(browser) {
+  const tab = await browser.newTab();
+  await tab.send("Emulation.setEmulatedMedia", { features: [{ name: "prefers-reduced-motion", value: "reduce" }] });
+  return tab;
+}
+
 async function keep(tab, name) {
   await tab.visit(linkTo(name));
-  await tab.click(`Keep the offered ${name}`);
+  await tab.until(name => document.querySelector(".offer .name")?.textContent === name, name);
+  await tab.click(".offer .keep");
   await tab.until(label => document.querySelector(".offer .keep").ariaLabel === label, `Kept the offered ${name}`);
 }
 
+// The row isn't clicked by the mouse, since it moves when a tune comes back above it.
 async function throwOut(tab, name) {
-  await tab.click(`Throw out ${name}`);
-  await tab.click("Throw it out");
+  const button = `[aria-label="Throw out ${name}"]`;
+  await tab.until(button => document.querySelector(button) !== null, button);
+  await tab.run(button => document.querySelector(button).click(), button);
+  await tab.click("dialog .danger");
+  await tab.until(button => document.querySelector(button) === null, button);
 }
 
 async function crashAfterAThirdTune(browser) {
-  const tab = await browser.newTab();
+  const tab = await stillTab(browser);
   await keep(tab, "Early Air");
   await keep(tab, "Hardy Reel");
   await browser.quit();
-  await keep(await browser.newTab(), "Pale Lullaby");
+  await keep(await stillTab(browser), "Pale Lullaby");
   await sleep(2000);
   await browser.kill();
 }
@@ -51,7 +63,7 @@ async function expectNowAndAfterARestart(browser, tab, names) {
   await sleep(3000);
   expectSame(await tin(tab), names);
   await browser.quit();
-  const later = await browser.newTab();
+  const later = await stillTab(browser);
   await later.visit("/");
   await sleep(1000);
   expectSame(await tin(later), names);
@@ -60,7 +72,7 @@ async function expectNowAndAfterARestart(browser, tab, names) {
 for (const rate of [1, 6]) {
   check(`after a crash, a quick Keep loses no tune, with the processor slowed by ${rate}`, async browser => {
     await crashAfterAThirdTune(browser);
-    const tab = await browser.newTab();
+    const tab = await stillTab(browser);
     await tab.send("Emulation.setCPUThrottlingRate", { rate });
     await tab.prepare(slowDisk, 500);
     await keep(tab, "Dwarf Lullaby");
@@ -70,7 +82,7 @@ for (const rate of [1, 6]) {
 
 check("after a crash, a quick Throw out takes just its own tune", async browser => {
   await crashAfterAThirdTune(browser);
-  const tab = await browser.newTab();
+  const tab = await stillTab(browser);
   await tab.prepare(slowDisk, 1000);
   await tab.visit("/");
   await throwOut(tab, "Early Air");
@@ -88,7 +100,7 @@ for (const seed of [1, 6]) {
     let kept = ["Pale Lullaby", "Hardy Reel", "Early Air"];
     let thrown;
     for (let visit = 0; visit < 6; visit++) {
-      const tab = await browser.newTab();
+      const tab = await stillTab(browser);
       await tab.prepare(slowDisk, oneOf([300, 600]));
       const wanted = oneOf([thrown, oneOf(Object.keys(sprouts))].filter(Boolean));
       await tab.visit(linkTo(wanted));
@@ -104,7 +116,7 @@ for (const seed of [1, 6]) {
       await browser.kill();
     }
 
-    const tab = await browser.newTab();
+    const tab = await stillTab(browser);
     await tab.visit("/");
     await sleep(2000);
     expectSame(await tin(tab), kept);
