@@ -1,4 +1,5 @@
-import test_tabs { css, role, wait }
+import sim { always }
+import test_tabs { BrowserTab, css, open_blank_tab, role, wait }
 import ./helpers { FakeSpeaker, comes_true, open_garden }
 import ./speaker { Speaker }
 
@@ -57,4 +58,72 @@ test "a browser with no sound says so" with test_tabs, Speaker = FakeSpeaker { w
   tab = open_garden()
   tab.click("Listen")
   expect tab.has_text(role(:alert), "can’t make sound") and tab.is_visible("Listen")
+}
+
+// A phone with the sound on, and Volume at 10.
+fn open_phone() -> BrowserTab {
+  tab = open_blank_tab()
+  tab.add_touch_screen()
+  tab.resize(390, 800)
+  tab.store(:local, "volume", "10")
+  tab.visit("/")
+  tab.set_frame_rate(1)
+  tab.tap("Listen")
+  tab
+}
+
+// Puts a finger this far along a slider, and moves it by each of these offsets from there.
+fn touch(tab: BrowserTab, slider: Str, fraction: F64, path: [(F64, F64)]) {
+  box = tab.bounding_box(slider)
+  (x, y) = (box.width * fraction, box.height / 2.0)
+  tab.finger_down(slider, x, y)
+  for (right, down) in path {
+    scrolled = box.y - tab.bounding_box(slider).y
+    tab.finger_move(slider, x + right, y + down + scrolled)
+  }
+}
+
+// What the sliders and their labels show, and what's saved.
+fn settings(tab: BrowserTab) -> List<Text> {
+  [tab.value("Volume"), tab.value("Current"), tab.stored(:local, "volume") else "none"]
+    + tab.texts(css(".controls p"))
+}
+
+const as_opened: List<Text> = ["10", "0", "10", "Volume 10", "Current Feeds both arms alike"]
+
+fn slid_to() -> List<Int> { Speaker.set_volume.calls.map(call => Int(call.args.setting)) }
+
+test "a swipe up from either slider only scrolls" with test_tabs, Speaker = FakeSpeaker {} {
+  set_time_limit(120s)
+  tab = open_phone()
+  (slider, drift) = (each("Volume", "Current"), each(0.0, 25.0))
+  top = tab.bounding_box(slider).y
+  always(
+    () => settings(tab) == as_opened,
+    () => {
+      touch(tab, slider, 0.9, [(drift, -200.0)])
+      tab.finger_up()
+      wait(1s)
+    },
+  )
+
+  expect tab.bounding_box(slider).y < top - 150.0 and slid_to().is_empty()
+}
+
+test "a tap or a sideways drag sets a slider" with test_tabs, Speaker = FakeSpeaker {} {
+  set_time_limit(120s)
+  tab = open_phone()
+  touch(tab, "Volume", 0.9, [])
+  tab.finger_up()
+  expect tab.value("Volume") == "90" and slid_to() == [90]
+
+  touch(tab, "Volume", 0.9, [(-0.4 * tab.bounding_box("Volume").width, 0.0)])
+  expect tab.value("Volume") == "50" and slid_to().last() == 50
+  tab.finger_move("Volume", 0.0, 20.0)
+  expect slid_to().last() == 0
+  tab.finger_up()
+
+  touch(tab, "Current", 0.98, [])
+  tab.finger_up()
+  expect settings(tab) == ["0", "2", "0", "Volume Silent", "Current Strongly favors the high arm"]
 }
