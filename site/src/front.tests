@@ -1,3 +1,4 @@
+import random
 import sim { always }
 import test_tabs { BrowserTab, css, open_blank_tab, role, wait }
 import ./helpers { FakeSpeaker, comes_true, open_garden }
@@ -126,4 +127,46 @@ test "a tap or a sideways drag sets a slider" with test_tabs, Speaker = FakeSpea
   touch(tab, "Current", 0.98, [])
   tab.finger_up()
   expect settings(tab) == ["0", "2", "0", "Volume Silent", "Current Strongly favors the high arm"]
+}
+
+test "a finger either scrolls the page or sets a slider, and never both"
+    with test_tabs, Speaker = FakeSpeaker {} {
+  set_time_limit(240s)
+  tab = open_phone()
+  (slider, least, most, step) = each(("Volume", 0.0, 100.0, 5.0), ("Current", -2.0, 2.0, 1.0))
+  var rng = random.new(1), scrolls = 0, drags = 0
+  for _ in 0..30 {
+    // The page can scroll either way from here.
+    tab.scroll_by(css("html"), 0.0, tab.bounding_box(slider).y - 400.0)
+    (box, before) = (tab.bounding_box(slider), settings(tab))
+
+    // It wobbles as it lands, sets off in any direction, and then veers.
+    angle = rng.float() * 6.283
+    (right, down) = (60.0 * angle.cos(), 60.0 * angle.sin())
+    path = [
+      (rng.float() * 24.0 - 12.0, 0.0),
+      (right, down),
+      (right + rng.float() * 60.0 - 30.0, down + rng.float() * 60.0 - 30.0),
+    ]
+    x = box.width * (0.2 + 0.6 * rng.float())
+    tab.finger_down(slider, x, box.height * (0.1 + 0.8 * rng.float()))
+    var has_changed = settings(tab) != before, has_scrolled = false
+    for (dx, dy) in path {
+      tab.finger_move(slider, x + dx, box.height / 2.0 + dy + box.y - tab.bounding_box(slider).y)
+      has_changed = has_changed or settings(tab) != before
+      has_scrolled = has_scrolled or tab.bounding_box(slider).y != box.y
+    }
+
+    tab.finger_up()
+    if has_scrolled {
+      expect not has_changed and settings(tab) == before
+      scrolls += 1
+    } else {
+      under_finger = least + (most - least) * ((x + path[2].0) / box.width).clamp(0.0, 1.0)
+      expect (tab.value(slider).to_float() else panic("it's a number")).is_near(under_finger, step)
+      drags += 1
+    }
+  }
+
+  expect scrolls >= 8 and drags >= 8
 }
