@@ -1,7 +1,9 @@
 // The front of the packet: its title, the living picture, and the controls.
+import browser
 import icons { Icon }
 import ./advice
 import ./player
+import ./point
 import ./scene { Scene }
 import ./shed
 import ./volume
@@ -49,27 +51,25 @@ view Controls() {
     </button>
     <div class="volume">
       <p aria-hidden="true"><b>"Volume "</b>{volume.describe(shed.volume)}</p>
-      <input
-        type="range"
+      <Slider
         aria-label="Volume"
         aria-valuetext={volume.describe(shed.volume)}
         min="0"
         max="100"
         step="5"
-        value={shed.volume}
-        on.input={shed.choose_volume(value)}
+        setting={shed.volume}
+        on.slide={shed.choose_volume(value)}
       />
     </div>
     <div class="current">
       <p aria-hidden="true"><b>"Current "</b>{advice.describe(player.flow)}</p>
-      <input
-        type="range"
+      <Slider
         aria-label="Current"
         aria-valuetext={advice.describe(player.flow)}
         min="-2"
         max="2"
-        value={player.flow}
-        on.input={player.set_flow(value)}
+        setting={player.flow}
+        on.slide={player.set_flow(value)}
       />
     </div>
     <button on.click={player.toggle_pause()}>
@@ -83,4 +83,46 @@ view Controls() {
   if player.sound == :unavailable {
     <p role="alert">"This browser can’t make sound, but the garden will still grow."</p>
   }
+}
+
+// A finger is straying if it can no longer be a tap, and hasn't gone sideways.
+type Finger = lifted | tapping(wanted: Int) | straying | sliding
+
+// A finger that has moved less than this, in pixels, may yet set off in any direction.
+const wobble = 16.0
+
+// The browser moves a slider to a finger as it lands, though that may be the start of a scroll. So
+// this turns that down until the finger has gone sideways, or has lifted where it landed.
+view Slider(setting: Int, on.slide: Int, ...input) {
+  var finger = Finger.lifted
+  var landed_at = point.at(0.0, 0.0)
+
+  <input
+    type="range"
+    value={setting}
+    on.input={match @finger {
+      :lifted | :sliding => on.slide(value)
+      :tapping(_) => @finger = :tapping(value)
+      :straying => {}
+    }}
+    on.pointerdown={@landed_at = point.at(event.client_x, event.client_y)}
+    on.touchstart={
+      // A touch can't be canceled if the page is already scrolling, and is just there to stop it.
+      is_page_still = browser.event_of(event.handle)?.cancelable == true
+      @finger = if is_page_still { :tapping(setting) } else { :straying }
+    }
+    on.pointermove={
+      moved = point.at(event.client_x, event.client_y) - @landed_at
+      if @finger is :tapping(_) | :straying and moved.length() > wobble {
+        @finger = if moved.x.abs() > moved.y.abs() { :sliding } else { :straying }
+      }
+    }
+    on.pointercancel={if @finger != :lifted { @finger = :straying }}
+    on.touchend={
+      if @finger is :tapping(wanted) { on.slide(wanted) }
+      @finger = :lifted
+    }
+    on.touchcancel={@finger = :lifted}
+    ...
+  />
 }

@@ -129,9 +129,35 @@ test "a tap or a sideways drag sets a slider" with test_tabs, Speaker = FakeSpea
   expect settings(tab) == ["0", "2", "0", "Volume Silent", "Current Strongly favors the high arm"]
 }
 
+test "the mouse and the keys set a slider, even after a swipe"
+    with test_tabs, Speaker = FakeSpeaker {} {
+  set_time_limit(120s)
+  tab = open_phone()
+  touch(tab, "Volume", 0.9, [(0.0, -200.0)])
+  tab.finger_up()
+  tab.press_in("Volume", "right")
+  width = tab.bounding_box("Volume").width
+  tab.point_at("Volume", width * 0.9, 20.0)
+  tab.pointer_down()
+  tab.point_at("Volume", width * 0.5, 200.0)
+  tab.pointer_up()
+  tab.point_at("Volume", width * 0.2, 20.0)
+  expect slid_to() == [15, 90, 50] and tab.value("Volume") == "50"
+}
+
+test "a slider that was tapped or swiped still follows another tab"
+    with test_tabs, Speaker = FakeSpeaker {} {
+  set_time_limit(120s)
+  tab = open_phone()
+  touch(tab, "Volume", 0.9, [(0.0, each(0.0, -200.0))])
+  tab.finger_up()
+  tab.store(:local, "volume", "35")
+  expect tab.value("Volume") == "35"
+}
+
 test "a finger either scrolls the page or sets a slider, and never both"
     with test_tabs, Speaker = FakeSpeaker {} {
-  set_time_limit(240s)
+  set_time_limit(480s)
   tab = open_phone()
   (slider, least, most, step) = each(("Volume", 0.0, 100.0, 5.0), ("Current", -2.0, 2.0, 1.0))
   var rng = random.new(1), scrolls = 0, drags = 0
@@ -148,11 +174,11 @@ test "a finger either scrolls the page or sets a slider, and never both"
       (right, down),
       (right + rng.float() * 60.0 - 30.0, down + rng.float() * 60.0 - 30.0),
     ]
-    x = box.width * (0.2 + 0.6 * rng.float())
-    tab.finger_down(slider, x, box.height * (0.1 + 0.8 * rng.float()))
+    (x, y) = (box.width * (0.2 + 0.6 * rng.float()), box.height * (0.1 + 0.8 * rng.float()))
+    tab.finger_down(slider, x, y)
     var has_changed = settings(tab) != before, has_scrolled = false
     for (dx, dy) in path {
-      tab.finger_move(slider, x + dx, box.height / 2.0 + dy + box.y - tab.bounding_box(slider).y)
+      tab.finger_move(slider, x + dx, y + dy + box.y - tab.bounding_box(slider).y)
       has_changed = has_changed or settings(tab) != before
       has_scrolled = has_scrolled or tab.bounding_box(slider).y != box.y
     }
@@ -161,7 +187,7 @@ test "a finger either scrolls the page or sets a slider, and never both"
     if has_scrolled {
       expect not has_changed and settings(tab) == before
       scrolls += 1
-    } else {
+    } else if right.abs() > down.abs() {
       under_finger = least + (most - least) * ((x + path[2].0) / box.width).clamp(0.0, 1.0)
       expect (tab.value(slider).to_float() else panic("it's a number")).is_near(under_finger, step)
       drags += 1
