@@ -1,4 +1,5 @@
 // A seed packet, with the garden on its front and the planting calendar on its back.
+import tab
 import widgets/dialog
 import widgets/toasts
 import widgets/tooltips
@@ -9,6 +10,7 @@ import ./player
 import ./shed
 import ./shelf
 import ./speaker { Speaker, WebAudio }
+import ./stage { Stage }
 
 with Speaker = WebAudio {}
 
@@ -30,6 +32,11 @@ claim never uses Storage.set except [
 // After a crash, the tin may lack a tune at first, and saving it then would lose that for good.
 claim before shelf.keep(_) { shelf.catch_up returned _ }
 claim before shelf.throw_out(_) { shelf.catch_up returned _ }
+
+// The garden grows, and saves a harvest, only for someone who can see it or hear it.
+claim before player.play_beat() { tab.visible or (player.sound == :on and shed.volume > 0) }
+claim never uses Stage.advance except [player.play_beat]
+claim never uses shed.add_harvest except [player.play_beat]
 
 // Only the beat gives the speaker a tone.
 claim never uses Speaker.play except [player.sound_beat]

@@ -82,14 +82,14 @@ test "the music keeps its time in a hidden tab" {
   expect tones_played().size == 2 * 26
 }
 
-type Step = toggle_sound | toggle_pause | toggle_hidden | reload
+type Step = toggle_sound | toggle_pause | toggle_hidden | reload | slide
 
 test "the garden moves just when it's seen or heard and isn't paused" {
   set_time_limit(480s)
   tab = open_garden()
-  var is_seen = true, is_heard = false, was_paused = false
+  var is_seen = true, is_on = false, setting = 100, was_paused = false
   var rng = random.new(1)
-  for _ in 0..200 {
+  for _ in 0..250 {
     match Step.all[rng.below(Step.all.size)] {
       :toggle_hidden => {
         is_seen = not is_seen
@@ -98,13 +98,21 @@ test "the garden moves just when it's seen or heard and isn't paused" {
       :reload => {
         tab.reload()
         tab.set_frame_rate(1)
-        is_heard = false
+        is_on = false
         was_paused = false
       }
       :toggle_sound if is_seen => {
-        tab.click(if is_heard { "Mute" } else { "Listen" })
-        is_heard = not is_heard
-        if is_heard { was_paused = false }
+        tab.click(if is_on { "Mute" } else { "Listen" })
+        is_on = not is_on
+        if is_on { was_paused = false }
+      }
+      :slide => {
+        setting = [0, 0, 5, 100][rng.below(4)]
+        if is_seen {
+          tab.type("Volume", "{setting}")
+        } else {
+          tab.store(:local, "volume", "{setting}")
+        }
       }
       :toggle_pause if is_seen => {
         tab.click(if was_paused { "Resume" } else { "Pause" })
@@ -116,6 +124,7 @@ test "the garden moves just when it's seen or heard and isn't paused" {
     wait(beat_length)
     before = crab_drawn(tab)
     wait(beat_length * 2)
+    is_heard = is_on and setting > 0
     expect (crab_drawn(tab) != before) == ((is_seen or is_heard) and not was_paused)
   }
 }
