@@ -29,9 +29,11 @@ var pace: Pace = if Window.matches_media("(prefers-reduced-motion: reduce)") {
 
 pub live is_paused = @pace != :going
 
+live is_audible = @sound == :on and shed.volume > 0
+
 live is_moving = match @pace {
   // The garden rests while it's neither seen nor heard.
-  :going => tab.visible or @sound == :on
+  :going => tab.visible or @is_audible
   :finishing_beat => true
   :stopped => false
 }
@@ -148,7 +150,8 @@ task keep_time {
   @beat_began = Clock.monotonic() - beat_length * (@part * 1000.0).to_int_clamped() / 1000
   loop {
     due = @beat_began + beat_length
-    await sleep(max(due - Clock.monotonic(), 0s))
+    left = max(due - Clock.monotonic(), 0s)
+    if tab.visible { await sleep(left) } else { await speaker.sleep_unseen(left) }
     if @is_paused {
       @part = 1.0
       @pace = :stopped
@@ -160,7 +163,7 @@ task keep_time {
     @beat_began = if now - due > beat_length / 2 { now } else { due }
 
     // Sound that's on may still not be heard, as during a phone call.
-    if tab.visible or Speaker.keep_awake() { play_beat() }
+    if tab.visible or (Speaker.keep_awake() and @is_audible) { play_beat() }
   }
 }
 

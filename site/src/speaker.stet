@@ -56,6 +56,21 @@ action wake() {
   }
 }
 
+// A browser slows a hidden page's timers, to as little as one a minute, until it has made some
+// noise. A page that's turned up may have silent beats to play first, so this also waits by the
+// sound's own clock, which isn't slowed.
+pub fn sleep_unseen(time: Duration) {
+  if @mixer is some(mixer) and mixer.context.state == :running {
+    silence = ConstantSourceNode(mixer.context, offset: 0)
+    silence.connect(mixer.output)
+    silence.start()
+    silence.stop(mixer.context.current_time + time.float_seconds())
+    await race(() => await sleep(time), () => { _ = await silence.next_ended() })
+  } else {
+    await sleep(time)
+  }
+}
+
 fn fade_to(level: F64) {
   // Nothing is ever made louder than the limiter left it.
   proved require 0.0 <= level <= 1.0
