@@ -120,7 +120,7 @@ class Browser {
         // Chromium can't have its own sandbox as root, and here it opens nothing but this site.
         ...(process.getuid?.() === 0 ? ["--no-sandbox"] : []),
       ],
-      { stdio: ["ignore", "ignore", "ignore", "pipe", "pipe"], detached: true, timeout: 900_000 },
+      { stdio: ["ignore", "ignore", "ignore", "pipe", "pipe"], detached: true, timeout: 400_000 },
     );
     this.#closed = once(this.#child, "close").then(() => {
       this.#child = undefined;

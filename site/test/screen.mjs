@@ -63,3 +63,53 @@ await check("a hidden page that's turned up from 0 plays on, though none of its 
   await other.click(".volume input");
   await tab.until(before => tones >= before + 26, before);
 });
+
+// For each column of an element's pixels, how many stand out from the theme's background.
+async function inkOf(tab, selector) {
+  const clip = await tab.run(selector => {
+    const { x, y, width, height } = document.querySelector(selector).getBoundingClientRect();
+    return { x: x + scrollX, y: y + scrollY, width, height, scale: 1 };
+  }, selector);
+  const { data } = await tab.send("Page.captureScreenshot", { clip });
+  return tab.run(async data => {
+    const picture = Object.assign(new Image(), { src: `data:image/png;base64,${data}` });
+    await picture.decode();
+    const pen = new OffscreenCanvas(picture.width, picture.height).getContext("2d");
+    pen.drawImage(picture, 0, 0);
+    const paper = getComputedStyle(document.documentElement).backgroundColor.match(/\d+/g);
+    return Array.from({ length: picture.width }, (_, x) => {
+      const column = pen.getImageData(x, 0, 1, picture.height).data;
+      const isInk = y => [0, 1, 2].some(it => Math.abs(column[4 * y + it] - paper[it]) > 128);
+      return [...Array(picture.height).keys()].filter(isInk).length;
+    });
+  }, data);
+}
+
+async function openInHighContrast(browser, theme, width, address) {
+  const tab = await browser.newTab();
+  await tab.resize(width, 800);
+  const media = { "forced-colors": "active", "prefers-color-scheme": theme, "prefers-reduced-motion": "reduce" };
+  await tab.send("Emulation.setEmulatedMedia", { features: Object.entries(media).map(([name, value]) => ({ name, value })) });
+  await tab.visit(address);
+  return tab;
+}
+
+await check("in high contrast, each slider has a track, and a handle that's at its setting", async browser => {
+  const settings = [[".volume", 0, 0], [".volume", 40, 0.4], [".volume", 100, 1], [".current", -2, 0], [".current", 2, 1]];
+  for (const [theme, width] of [["light", 1366], ["dark", 1366], ["light", 390], ["dark", 390]]) {
+    const tab = await openInHighContrast(browser, theme, width, "/");
+    for (const [name, setting, fraction] of settings) {
+      await tab.run((name, setting) => {
+        const slider = document.querySelector(`${name} input`);
+        slider.value = setting;
+        slider.dispatchEvent(new Event("input", { bubbles: true }));
+      }, name, setting);
+      const ink = await inkOf(tab, `${name} input`);
+      const tallest = Math.max(...ink);
+      const hasTrack = ink.filter(it => it > 0).length > 0.85 * ink.length;
+      const hasHandle = tallest >= 10 && ink.every((it, x) => it < tallest || Math.abs(x - fraction * ink.length) < 16);
+      const drawn = { theme, width, name, setting };
+      expectSame({ ...drawn, hasTrack, hasHandle }, { ...drawn, hasTrack: true, hasHandle: true });
+    }
+  }
+});
