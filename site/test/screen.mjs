@@ -65,11 +65,13 @@ await check("a hidden page that's turned up from 0 plays on, though none of its 
 });
 
 // For each column of an element's pixels, how many stand out from the theme's background.
-async function inkOf(tab, selector) {
-  const clip = await tab.run(selector => {
-    const { x, y, width, height } = document.querySelector(selector).getBoundingClientRect();
+async function inkOf(tab, selector, index = 0) {
+  const clip = await tab.run((selector, index) => {
+    const element = document.querySelectorAll(selector)[index];
+    element.scrollIntoView({ block: "nearest" });
+    const { x, y, width, height } = element.getBoundingClientRect();
     return { x: x + scrollX, y: y + scrollY, width, height, scale: 1 };
-  }, selector);
+  }, selector, index);
   const { data } = await tab.send("Page.captureScreenshot", { clip });
   return tab.run(async data => {
     const picture = Object.assign(new Image(), { src: `data:image/png;base64,${data}` });
@@ -111,5 +113,22 @@ await check("in high contrast, each slider has a track, and a handle that's at i
       const drawn = { theme, width, name, setting };
       expectSame({ ...drawn, hasTrack, hasHandle }, { ...drawn, hasTrack: true, hasHandle: true });
     }
+  }
+});
+
+await check("in high contrast, every control can be seen", async browser => {
+  const controls = "main :is(button, input, select):not([aria-disabled=true])";
+  for (const [theme, width] of [["light", 390], ["dark", 1366]]) {
+    const tab = await openInHighContrast(browser, theme, width, "/#tune=agb-cgkd-Wild-Air");
+    await tab.click(".offer .keep");
+    await tab.until(() => document.querySelector(".offer .keep").ariaDisabled === "true");
+    await tab.run(() => document.querySelector("[aria-label^=Share]").click());
+    await tab.until(() => document.querySelector(".sharing") !== null);
+    const names = await tab.run(all => [...document.querySelectorAll(all)].map(it => it.ariaLabel ?? it.textContent), controls);
+    const blank = [];
+    for (const [index, name] of names.entries()) {
+      if ((await inkOf(tab, controls, index)).every(it => it === 0)) blank.push(name);
+    }
+    expectSame({ theme, blank, isAll: names.length >= 17 }, { theme, blank: [], isAll: true });
   }
 });
