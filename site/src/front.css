@@ -165,6 +165,21 @@ h1 small {
   box-shadow: none;
 }
 
+/* High contrast would take away the backgrounds that the sliders are drawn with. */
+@media (forced-colors: active) {
+  .controls input {
+    --rule: CanvasText;
+    --red: Highlight;
+    --sea: Highlight;
+
+    outline-color: Highlight;
+    forced-color-adjust: none;
+  }
+
+  .current input { background-image: linear-gradient(CanvasText, CanvasText) }
+  .controls input::-webkit-slider-thumb { outline: 2px solid Canvas }
+}
+
 [role="alert"] { margin-top: 0.5rem; color: var(--red) }
 
 @container (width < 480px) {
