@@ -63,3 +63,41 @@ for (const width of [390, 1366]) {
     }
   });
 }
+
+const windows = [[320, 568], [390, 800], [800, 390], [768, 1024], [1024, 768], [1366, 800], [1920, 1080], [1080, 1920]];
+
+check("in any window, a new verse moves neither a tin that's in reach nor the months above one that isn't", async browser => {
+  let luck = 1;
+  const oneOf = choices => choices[((luck = (luck * 48_271) % 2_147_483_647) >> 8) % choices.length];
+
+  const tab = await openGarden(browser);
+  const gardens = new Map();
+  for (const number of [12, 17, 24]) {
+    gardens.set(number, await tab.run(number => growTo(number).then(() => localStorage.getItem("garden")), number));
+  }
+
+  const tried = { tin: 0, months: 0 };
+  for (const [width, height] of windows) {
+    await tab.resize(width, height);
+    for (const [number, isInReach] of [[12, true], [17, true], [24, true], [17, false]]) {
+      const [tunes, isSown] = [oneOf([8, 24, 24]), oneOf([false, true])];
+      await tab.run(garden => localStorage.setItem("garden", garden), gardens.get(number));
+      await setUp(tab, tunes);
+      if (isSown) await tab.run(() => document.querySelector("[aria-label^=Sow]").click());
+      const top = await putFirstRowAt(tab, height * oneOf(isInReach ? [0.5, 0.5, 0.3, 0.1, -0.2] : [1.02, 1.3]));
+      const watched = top <= height / 2 + 1 ? "tin" : top > height && number % 12 !== 0 ? "months" : null;
+      if (!watched) continue;
+
+      tried[watched]++;
+      const moved = await tab.run(async selector => {
+        const before = topOf(selector);
+        await growTo(growing() + 1);
+        return topOf(selector) - before;
+      }, watched === "tin" ? ".tin li" : "ol > li:nth-child(3)");
+      if (Math.abs(moved) > (watched === "tin" ? 2 : 0)) {
+        throw new Error(`the ${watched} moved by ${moved}, in ${JSON.stringify({ width, height, number, tunes, isSown, top })}`);
+      }
+    }
+  }
+  expectSame(tried.tin >= 16 && tried.months >= 4, true);
+});
