@@ -11,6 +11,7 @@ import ./shed
 import ./shelf
 import ./speaker { Speaker, WebAudio }
 import ./stage { Stage }
+import ./tunes
 
 with Speaker = WebAudio {}
 
@@ -47,7 +48,7 @@ claim before Speaker.switch_on(setting) { setting == shed.volume }
 claim before Speaker.set_volume(setting) { player.sound == :on and setting == shed.volume }
 
 view Page() {
-  <main class="light">
+  <main class="light" class.tin-in-reach={tunes.is_tin_in_reach}>
     <Offer/>
     <Front/>
     <Back/>

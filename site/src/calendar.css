@@ -83,6 +83,12 @@ circle { stroke: var(--crop-ink); stroke-width: 1.2; transform-box: fill-box; tr
 
 .legend svg { display: inline; height: 0.75rem; margin-right: 0.25rem; vertical-align: -0.1rem }
 
+/* A tall window may have the tin in reach, and no scrolling to hold it still by. So the first year
+   is as high as the others, which have a thirteenth row. */
+@media (width >= 64rem) and ((aspect-ratio < 6 / 5) or (height >= 110rem)) {
+  ol { min-height: calc(13 * var(--row-height) + 2px) }
+}
+
 /* This makes room for the larger buttons that style.css gives a finger. */
 @media (width < 64rem), (pointer: coarse) {
   .headings, li { grid-template-columns: 2.9rem 8.4rem 1fr calc(40px + max(40px, 2.9rem) + 0.5rem) }

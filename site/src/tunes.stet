@@ -10,10 +10,22 @@ import ./shelf
 import ./tin
 import ./tune { Tune }
 
+// Whether the tin has been scrolled up to the middle of the window. Then style.css holds it still.
+pub var is_tin_in_reach = false
+
+fn watch_reach(tin_drawn: HTMLElement) {
+  // Nothing needs measuring until then, which also keeps most page tests out of Chromium.
+  await Window.wait_for(["scroll"])
+  IntersectionObserver(
+    entries => for entry in entries { @is_tin_in_reach = entry.is_intersecting },
+    root_margin: "100% 0px -50%",
+  ).observe(tin_drawn)
+}
+
 pub view SeedTin() {
   live tunes = shelf.contents.tunes
 
-  <section class="tin" aria-label="Seed tin" tabindex="-1">
+  <section class="tin" aria-label="Seed tin" tabindex="-1" on.mount={await watch_reach(element)}>
     <header>
       <h2>"Seed Tin"</h2>
       <b>"{@tunes.size} of {tin.capacity}"</b>

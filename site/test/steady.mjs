@@ -37,7 +37,10 @@ async function setUp(tab, tuneCount) {
     localStorage.setItem("stet-account/:unsent/tin", JSON.stringify({ tunes: tunes.slice(0, count) }));
   }, tuneCount);
   await tab.visit(`/?${Date.now()}`);
-  await tab.run(() => document.querySelector(".plate").style.setProperty("visibility", "hidden"));
+  await tab.run(() => {
+    const plate = document.querySelector(".plate");
+    Object.assign(plate.style, { height: getComputedStyle(plate).height, contentVisibility: "hidden" });
+  });
 }
 
 // Scrolls the tin's first row as near to this height as it will go, and gives where it is then.
@@ -71,6 +74,7 @@ check("in any window, a new verse moves neither a tin that's in reach nor the mo
   const oneOf = choices => choices[((luck = (luck * 48_271) % 2_147_483_647) >> 8) % choices.length];
 
   const tab = await openGarden(browser);
+  await setUp(tab, 0);
   const gardens = new Map();
   for (const number of [12, 17, 24]) {
     gardens.set(number, await tab.run(number => growTo(number).then(() => localStorage.getItem("garden")), number));
