@@ -14,8 +14,8 @@ import ./tune { Tune }
 pub var is_tin_in_reach = false
 
 fn watch_reach(tin_drawn: HTMLElement) {
-  // Nothing needs measuring until then, which also keeps most page tests out of Chromium.
-  await Window.wait_for(["scroll"])
+  // An empty tin has nothing to reach for, and a test needs Chromium once anything is measured.
+  await until not shelf.contents.tunes.is_empty()
   IntersectionObserver(
     entries => for entry in entries { @is_tin_in_reach = entry.is_intersecting },
     root_margin: "100% 0px -50%",

@@ -11,7 +11,7 @@ import ./speaker { Speaker }
 with test_tabs, Speaker = FakeSpeaker {}
 
 test "a kept tune's ▷ is an encore, though the growing verse has the same name and number" {
-  set_time_limit(120s)
+  set_time_limit(240s)
   grown = grown_garden(2)
   kept = notes_of(grown.harvests[1])
   tab = open_saved(grown)
@@ -73,7 +73,7 @@ fn wait_for_comb(tab: BrowserTab) {
 }
 
 test "a sown tune is the next verse, and grows on its own bristles against the season and current" {
-  set_time_limit(120s)
+  set_time_limit(240s)
   notes = bristles_of(dwarf_lullaby())
   tab = open_saved(grown_garden(9))
   fill_tin(tab, [dwarf_lullaby()])
@@ -111,7 +111,7 @@ test "a sown tune is the next verse, and grows on its own bristles against the s
 }
 
 test "a Sow during the comb waits for the following harvest, and another Sow replaces it" {
-  set_time_limit(120s)
+  set_time_limit(240s)
   tab = open_saved(grown_garden(4))
   tab.click("Keep No. 2")
   tab.click("Keep No. 4")
@@ -131,7 +131,7 @@ test "a Sow during the comb waits for the following harvest, and another Sow rep
 type Cancel = sow_again | throw_out | throw_out_elsewhere | reload | new_packet
 
 test "a waiting tune can be canceled" {
-  set_time_limit(120s)
+  set_time_limit(240s)
   cancel = each(Cancel.all)
   tab = open_saved(grown_garden(5))
   tab.click("Keep No. 4")
@@ -161,7 +161,7 @@ test "a waiting tune can be canceled" {
 }
 
 test "a reload starts a sown verse again, and its harvest is saved as sown" {
-  set_time_limit(120s)
+  set_time_limit(240s)
   notes = bristles_of(dwarf_lullaby())
   tab = open_saved(grown_garden(5))
   fill_tin(tab, [dwarf_lullaby()])
@@ -183,7 +183,7 @@ test "a reload starts a sown verse again, and its harvest is saved as sown" {
 }
 
 test "tabs that harvest the same sown verse, and then go different ways, know which is saved" {
-  set_time_limit(120s)
+  set_time_limit(240s)
   var grown = grown_garden(1)
   grown.sow(dwarf_lullaby())
   while not grown.verse.is_sown() { grown.advance(0, 0) }
