@@ -120,6 +120,19 @@ test "turning to the first year or the last keeps the focus, and goes no further
   }
 }
 
+test "a calendar that was turned back follows a new packet into its second year" {
+  set_time_limit(240s)
+  tab = open_saved(grown_garden(14))
+  tab.click("Earlier year")
+  expect tab.texts(css(".year")) == ["Year 1"]
+  tab.click("New packet")
+  tab.click("Dig it up")
+  for number in 1..=12 { wait_for_harvest(tab, number) }
+  wait(6s)
+  expect tab.texts(css(".ribbon")) == ["No. 13 · Woolly Nocturne"]
+  expect tab.texts(css(".year")) == ["Year 2"] and tab.is_visible("No. 13, from No. 12")
+}
+
 test "a Keep that the keyboard is on holds the year too" {
   set_time_limit(120s)
   tab = open_saved(grown_garden(11))

@@ -109,3 +109,41 @@ test "the offer is in view at once, and Dismiss hands the keyboard on and saves 
   expect tab.count(css(".offer")) == 0 and tab.is_focused("Listen") and tab.address() == "/"
   expect tab.stored(:unsent, "tin") is none
 }
+
+test "an offer that's dismissed while it plays is played to its end" {
+  tab = open_saved(grown_garden(14))
+  tab.visit("/#tune=agb-cgkdhj-Dwarf-Lullaby")
+  tab.set_frame_rate(1)
+  tab.click("Hear the offered Dwarf Lullaby")
+  wait(2s)
+  tab.click("Dismiss")
+  wait(6s)
+  expect tab.count(css(".offer")) == 0 and tab.texts(css(".ribbon")) == ["Dwarf Lullaby"]
+  expect tab.texts(css(".progress")) == ["Played from a link, while No. 15 waits."]
+  wait(1s)
+  expect tab.texts(css(".ribbon")) == ["No. 15 · Golden Reel"]
+}
+
+test "a link that's pasted into an open page is offered at its top, and the garden plays on" {
+  set_time_limit(120s)
+  tab = open_saved(grown_garden(14))
+  tab.resize(390, 800)
+  tab.click("Keep No. 13")
+  tab.click("Listen")
+  wait(10s)
+  sprouted = bristles_with(tab, "cluster")
+  expect sprouted.size > 5
+
+  for (tune, name) in [
+    ("agb-cgkdhj-Dwarf-Lullaby", "Dwarf Lullaby"),
+    ("agb-cgkd-Wild-Air", "Wild Air"),
+  ] {
+    tab.focus("New packet")
+    tab.scroll_by("New packet", 0.0, 10_000.0)
+    expect tab.bounding_box(css("main")).y < -800.0
+    tab.visit("/#tune={tune}")
+    expect tab.bounding_box(css("main")).y == 0.0 and tab.texts(css(".offer .name")) == [name]
+    expect tab.is_visible("Mute") and tab.is_visible("No. 15 · Golden Reel")
+    expect bristles_with(tab, "cluster") == sprouted and tin_names(tab) == ["Woolly Nocturne"]
+  }
+}

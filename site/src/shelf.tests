@@ -166,3 +166,19 @@ test "a tab that missed the tin's last change catches up when its Keep is refuse
   tab.click("Keep No. 26")
   expect tab.is_visible(full_notice) and tin_names(tab).size == 24
 }
+
+test "a damaged calendar and a damaged tin each have a notice, which is dismissed by itself" {
+  calendar_notice = "The saved calendar couldn't be read, so a new packet was sown."
+  tab = open_garden()
+  tab.store(:local, "garden", "kelp")
+  tab.store(:unsent, "tin", "kelp")
+  tab.reload()
+  expect notices(tab) == [calendar_notice, damage_notice]
+  tab.click(css(".notice:nth-child(1) button"))
+  expect notices(tab) == [damage_notice]
+
+  tab.reload()
+  expect notices(tab) == [calendar_notice, damage_notice]
+  tab.click(css(".notice:nth-child(2) button"))
+  expect notices(tab) == [calendar_notice]
+}

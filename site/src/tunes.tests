@@ -229,3 +229,17 @@ test "throwing out one tune doesn't cancel another that's waiting" {
   throw_away(tab, "Pale Murmur")
   expect status(tab) == ["Early Murmur is waiting to be No. 2."]
 }
+
+test "a tune that's thrown out while it plays is played to its end" {
+  set_time_limit(120s)
+  tab = open_saved(grown_garden(14))
+  tab.click("Keep No. 13")
+  tab.click("Hear Woolly Nocturne")
+  wait(2s)
+  throw_away(tab, "Woolly Nocturne")
+  wait(6s)
+  expect tin_names(tab).is_empty() and tab.texts(css(".ribbon")) == ["Woolly Nocturne"]
+  expect tab.texts(css(".progress")) == ["Played from the tin, while No. 15 waits."]
+  wait(1s)
+  expect tab.texts(css(".ribbon")) == ["No. 15 · Golden Reel"]
+}

@@ -102,6 +102,15 @@ test "a volume that's missing or can't be read is 100, and the other saves are a
   expect shows(tab, 55) and tab.count(role(:alert)) == 0 and tab.value("Voice") == "wood"
 }
 
+test "a tuning and voice that can't be read are Meadow and Hum, and the volume is as it was" {
+  tab = open_saved(grown_garden(14))
+  tab.store(:local, "instrument", "kelp")
+  tab.store(:local, "volume", "40")
+  tab.reload()
+  expect (tab.value("Tuning"), tab.value("Voice")) == ("meadow", "hum") and shows(tab, 40)
+  expect tab.is_visible("No. 15 · Golden Reel") and tab.count(role(:alert)) == 0
+}
+
 test "with full storage, the slider still softens the sound" {
   tab = open_garden()
   tab.click("Listen")
