@@ -1,5 +1,6 @@
 // Turns a page down to 0 and up again from a second tab, while it's really hidden.
-import { check, expectSame, sleep } from "../test/chromium.mjs";
+import { setTimeout as sleep } from "node:timers/promises";
+import { check, expectSame } from "../test/helpers/check.mjs";
 
 const beat = 270;
 
@@ -19,36 +20,29 @@ function listenIn() {
   };
 }
 
-function slide(setting) {
-  const slider = document.querySelector(".volume input");
-  slider.value = setting;
-  slider.dispatchEvent(new Event("input", { bubbles: true }));
-}
-
 // It's turned down as the comb's run ends, which leaves the most silent beats to get through.
 async function restAndTurnUp(browser, setting, button) {
   const first = await browser.newTab();
   await first.prepare(listenIn);
   await first.visit("/");
   await first.click("#listen");
-  if (button) await first.click(button);
+  if (button) await first.press(button);
   const second = await browser.newTab();
   await second.visit("/");
-  await second.click(".controls > button:last-child");
+  await second.press("Pause");
   expectSame(await first.run(() => document.hidden), true);
   if (!button) {
     await second.until(() => localStorage.getItem("garden") !== null);
     await sleep(13.5 * beat);
   }
 
-  await second.run(slide, 0);
-  const calendar = () => second.run(() => localStorage.getItem("garden"));
-  const before = await calendar();
+  await second.slide("Volume", 0);
+  const before = await second.stored("garden");
   await sleep(150_000);
-  expectSame((await calendar()) === before, true);
+  expectSame((await second.stored("garden")) === before, true);
 
   const turnedUp = Date.now();
-  await second.run(slide, setting);
+  await second.slide("Volume", setting);
   await sleep(25_000);
   const { tones, level } = await first.run(() => heard);
   return { level, tones: tones.map(it => it - turnedUp).filter(it => it > 0) };
@@ -65,7 +59,7 @@ for (const [setting, share] of [[60, 0.36], [5, 0.0025]]) {
   });
 }
 
-for (const [state, button] of [["muted", "#listen"], ["paused", ".controls > button:last-child"]]) {
+for (const [state, button] of [["muted", "Mute"], ["paused", "Pause"]]) {
   check(`a hidden page that's ${state} stays silent when it's turned up`, async browser => {
     expectSame((await restAndTurnUp(browser, 60, button)).tones, []);
   });

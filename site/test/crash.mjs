@@ -1,7 +1,8 @@
 #!/usr/bin/env node
 // Kills Chromium, and uses the seed tin as soon as the page opens again. The checks mostly wait,
 // so they run side by side.
-import { check, expectSame, sleep } from "./chromium.mjs";
+import { setTimeout as sleep } from "node:timers/promises";
+import { check, chooser, expectSame } from "./helpers/check.mjs";
 
 const sprouts = {
   "Early Air": "agb-cgkd",
@@ -10,7 +11,6 @@ const sprouts = {
   "Dwarf Lullaby": "agb-cgkdhj",
 };
 const linkTo = name => `/#tune=${sprouts[name]}-${name.replace(" ", "-")}`;
-const tin = tab => tab.texts(".tin .name");
 
 // The page hears from IndexedDB this late, so that a press comes before it on any machine.
 function slowDisk(delay) {
@@ -29,7 +29,7 @@ function slowDisk(delay) {
 // The crab starts paused in this, which leaves the processor to the other checks.
 async function stillTab(browser) {
   const tab = await browser.newTab();
-  await tab.send("Emulation.setEmulatedMedia", { features: [{ name: "prefers-reduced-motion", value: "reduce" }] });
+  await tab.setMedia({ "prefers-reduced-motion": "reduce" });
   return tab;
 }
 
@@ -42,11 +42,9 @@ async function keep(tab, name) {
 
 // The row isn't clicked by the mouse, since it moves when a tune comes back above it.
 async function throwOut(tab, name) {
-  const button = `[aria-label="Throw out ${name}"]`;
-  await tab.until(button => document.querySelector(button) !== null, button);
-  await tab.run(button => document.querySelector(button).click(), button);
+  await tab.press(`Throw out ${name}`);
   await tab.click("dialog .danger");
-  await tab.until(button => document.querySelector(button) === null, button);
+  await tab.until(button => document.querySelector(button) === null, `[aria-label="Throw out ${name}"]`);
 }
 
 async function crashAfterAThirdTune(browser) {
@@ -61,12 +59,12 @@ async function crashAfterAThirdTune(browser) {
 
 async function expectNowAndAfterARestart(browser, tab, names) {
   await sleep(3000);
-  expectSame(await tin(tab), names);
+  expectSame(await tab.tinNames(), names);
   await browser.quit();
   const later = await stillTab(browser);
   await later.visit("/");
   await sleep(1000);
-  expectSame(await tin(later), names);
+  expectSame(await later.tinNames(), names);
 }
 
 for (const rate of [1, 6]) {
@@ -93,9 +91,7 @@ check("after a crash, a quick Throw out takes just its own tune", async browser 
 // comes the moment that the button says Kept.
 for (const seed of [1, 6]) {
   check(`through crash after crash, the tin has what was kept and not thrown out (seed ${seed})`, async browser => {
-    let luck = seed;
-    const oneOf = choices => choices[((luck = (luck * 48_271) % 2_147_483_647) >> 8) % choices.length];
-
+    const oneOf = chooser(seed);
     await crashAfterAThirdTune(browser);
     let kept = ["Pale Lullaby", "Hardy Reel", "Early Air"];
     let thrown;
@@ -119,6 +115,6 @@ for (const seed of [1, 6]) {
     const tab = await stillTab(browser);
     await tab.visit("/");
     await sleep(2000);
-    expectSame(await tin(tab), kept);
+    expectSame(await tab.tinNames(), kept);
   });
 }

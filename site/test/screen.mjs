@@ -1,8 +1,7 @@
 #!/usr/bin/env node
 // Checks the built site on screens that a page test can't stand in for.
-import { check, expectSame, sleep } from "./chromium.mjs";
-
-const boxOf = (tab, selector) => tab.run(it => document.querySelector(it).getBoundingClientRect().toJSON(), selector);
+import { setTimeout as sleep } from "node:timers/promises";
+import { check, expectSame } from "./helpers/check.mjs";
 
 await check("a finger that stops the page from gliding moves no slider", async browser => {
   const tab = await browser.newTab();
@@ -30,7 +29,7 @@ await check("a finger that stops the page from gliding moves no slider", async b
       await sleep(16);
     }
     await sleep(80);
-    const box = await boxOf(tab, ".volume input");
+    const box = await tab.boxOf(".volume input");
     await touch("touchStart", { x: box.x + 0.9 * box.width, y: box.y + 5 });
     await touch("touchEnd");
     await sleep(300);
@@ -90,23 +89,18 @@ async function inkOf(tab, selector, index = 0) {
 async function openInHighContrast(browser, theme, width, address) {
   const tab = await browser.newTab();
   await tab.resize(width, 800);
-  const media = { "forced-colors": "active", "prefers-color-scheme": theme, "prefers-reduced-motion": "reduce" };
-  await tab.send("Emulation.setEmulatedMedia", { features: Object.entries(media).map(([name, value]) => ({ name, value })) });
+  await tab.setMedia({ "forced-colors": "active", "prefers-color-scheme": theme, "prefers-reduced-motion": "reduce" });
   await tab.visit(address);
   return tab;
 }
 
 await check("in high contrast, each slider has a track, and a handle that's at its setting", async browser => {
-  const settings = [[".volume", 0, 0], [".volume", 40, 0.4], [".volume", 100, 1], [".current", -2, 0], [".current", 2, 1]];
+  const settings = [["Volume", 0, 0], ["Volume", 40, 0.4], ["Volume", 100, 1], ["Current", -2, 0], ["Current", 2, 1]];
   for (const [theme, width] of [["light", 1366], ["dark", 1366], ["light", 390], ["dark", 390]]) {
     const tab = await openInHighContrast(browser, theme, width, "/");
     for (const [name, setting, fraction] of settings) {
-      await tab.run((name, setting) => {
-        const slider = document.querySelector(`${name} input`);
-        slider.value = setting;
-        slider.dispatchEvent(new Event("input", { bubbles: true }));
-      }, name, setting);
-      const ink = await inkOf(tab, `${name} input`);
+      await tab.slide(name, setting);
+      const ink = await inkOf(tab, `input[aria-label=${name}]`);
       const tallest = Math.max(...ink);
       const hasTrack = ink.filter(it => it > 0).length > 0.85 * ink.length;
       const hasHandle = tallest >= 10 && ink.every((it, x) => it < tallest || Math.abs(x - fraction * ink.length) < 16);
@@ -122,8 +116,8 @@ await check("in high contrast, every control can be seen", async browser => {
     const tab = await openInHighContrast(browser, theme, width, "/#tune=agb-cgkd-Wild-Air");
     await tab.click(".offer .keep");
     await tab.until(() => document.querySelector(".offer .keep").ariaDisabled === "true");
-    await tab.run(() => document.querySelector("[aria-label^=Share]").click());
-    await tab.until(() => document.querySelector(".sharing") !== null);
+    await tab.press("Share Wild Air");
+    await tab.untilDrawn(".sharing");
     const names = await tab.run(all => [...document.querySelectorAll(all)].map(it => it.ariaLabel ?? it.textContent), controls);
     const blank = [];
     for (const [index, name] of names.entries()) {

@@ -2,7 +2,7 @@
 // Watches the seed tin as verses begin and years turn. It uses rig.js's clock, which is much
 // quicker than a page test's.
 import { readFile } from "node:fs/promises";
-import { check, expectSame } from "./chromium.mjs";
+import { check, chooser, expectSame } from "./helpers/check.mjs";
 
 const rigSource = await readFile(new URL("rig.js", import.meta.url), "utf8");
 
@@ -70,9 +70,7 @@ for (const width of [390, 1366]) {
 const windows = [[320, 568], [390, 800], [800, 390], [768, 1024], [1024, 768], [1366, 800], [1920, 1080], [1080, 1920]];
 
 check("in any window, a new verse moves neither a tin that's in reach nor the months above one that isn't", async browser => {
-  let luck = 1;
-  const oneOf = choices => choices[((luck = (luck * 48_271) % 2_147_483_647) >> 8) % choices.length];
-
+  const oneOf = chooser(1);
   const tab = await openGarden(browser);
   await setUp(tab, 0);
   const gardens = new Map();
