@@ -13,7 +13,7 @@ const unsaved_notice = "The tin couldn't be saved, so that tune wasn't kept."
 
 fn notices(tab: BrowserTab) -> List<Text> { tab.texts(css(".back [role=alert]")) }
 
-// site/slow/tin.sh goes on to wait for 130 harvests.
+// site/test/lasting_tin.mjs goes on to wait for 130 harvests.
 test "kept tunes outlast a reload and a new packet" {
   grown = grown_garden(4)
   tab = open_saved(grown)

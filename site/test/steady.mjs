@@ -1,41 +1,27 @@
 #!/usr/bin/env node
-// Watches the seed tin as verses begin and years turn. It uses rig.js's clock, which is much
-// quicker than a page test's.
-import { readFile } from "node:fs/promises";
-import { check, chooser, expectSame } from "./helpers/check.mjs";
+// Watches the seed tin as verses begin and years turn. A simulated tab's clock is much quicker than
+// a page test's.
+import { check, chooser, expect } from "./helpers/check.mjs";
+import { SimulatedTab } from "./helpers/simulated_tab.mjs";
+import { tinKey } from "./helpers/tab.mjs";
 
-const rigSource = await readFile(new URL("rig.js", import.meta.url), "utf8");
-
-// These run in the page.
-function addHelpers() {
-  const nextFrame = requestAnimationFrame.bind(window);
-  window.drawn = async () => {
-    await rig.wait(0);
-    for (let i = 0; i < 3; i++) await new Promise(nextFrame);
-  };
-  window.growing = () => (JSON.parse(localStorage.getItem("garden"))?.harvests.at(-1).number ?? 0) + 1;
-  window.topOf = selector => document.querySelector(selector).getBoundingClientRect().top;
-  window.growTo = async number => {
-    while (growing() < number) await rig.wait(1);
-    await drawn();
-  };
-}
+const tuneOn = (low, high) => ({ name: { habit: 16, kind: 10 }, low: [0, 6, low], high: [2, 6, 10, high] });
+const fullTin = [1, 2, 4, 5, 7, 8].flatMap(low => [1, 3, 5, 7].map(high => tuneOn(low, high)));
 
 async function openGarden(browser) {
-  const tab = await browser.newTab();
-  await tab.prepare(addHelpers);
-  await tab.send("Page.addScriptToEvaluateOnNewDocument", { source: rigSource });
+  const tab = await SimulatedTab.open(browser);
   await tab.visit("/");
   return tab;
 }
 
+async function drawnTop(tab, selector) {
+  await tab.draw();
+  return (await tab.boxOf(selector)).top;
+}
+
 // Fills the tin, and leaves the picture unpainted, since that's slow.
 async function setUp(tab, tuneCount) {
-  await tab.run(count => {
-    const tuneOn = (low, high) => ({ name: { habit: 16, kind: 10 }, low: [0, 6, low], high: [2, 6, 10, high] });
-    const tunes = [1, 2, 4, 5, 7, 8].flatMap(low => [1, 3, 5, 7].map(high => tuneOn(low, high)));
-    localStorage.setItem("stet-account/:unsent/tin", JSON.stringify({ tunes: tunes.slice(0, count) }));
-  }, tuneCount);
+  await tab.store(tinKey, JSON.stringify({ tunes: fullTin.slice(0, tuneCount) }));
   await tab.visit(`/?${Date.now()}`);
   await tab.run(() => {
     const plate = document.querySelector(".plate");
@@ -44,12 +30,9 @@ async function setUp(tab, tuneCount) {
 }
 
 // Scrolls the tin's first row as near to this height as it will go, and gives where it is then.
-function putFirstRowAt(tab, y) {
-  return tab.run(async y => {
-    scrollBy(0, topOf(".tin li") - y);
-    await drawn();
-    return topOf(".tin li");
-  }, y);
+async function putFirstRowAt(tab, y) {
+  await tab.run(y => scrollBy(0, document.querySelector(".tin li").getBoundingClientRect().top - y), y);
+  return drawnTop(tab, ".tin li");
 }
 
 for (const width of [390, 1366]) {
@@ -57,12 +40,14 @@ for (const width of [390, 1366]) {
     const tab = await openGarden(browser);
     await tab.resize(width, 800);
     await setUp(tab, 8);
-    await tab.run(() => growTo(15));
+    await tab.growTo(15);
+    await tab.draw();
     const top = await putFirstRowAt(tab, 400);
-    expectSame(Math.abs(top - 400) < 1, true);
+    expect(Math.abs(top - 400) < 1, `it starts at ${top}`);
     for (let number = 16; number <= 38; number++) {
-      const moved = (await tab.run(number => growTo(number).then(() => topOf(".tin li")), number)) - top;
-      if (Math.abs(moved) > 2) throw new Error(`it's ${moved} pixels away at No. ${number}`);
+      await tab.growTo(number);
+      const moved = (await drawnTop(tab, ".tin li")) - top;
+      expect(Math.abs(moved) <= 2, `it's ${moved} pixels away at No. ${number}`);
     }
   });
 }
@@ -75,7 +60,8 @@ check("in any window, a new verse moves neither a tin that's in reach nor the mo
   await setUp(tab, 0);
   const gardens = new Map();
   for (const number of [12, 17, 24]) {
-    gardens.set(number, await tab.run(number => growTo(number).then(() => localStorage.getItem("garden")), number));
+    await tab.growTo(number);
+    gardens.set(number, await tab.stored("garden"));
   }
 
   const tried = { tin: 0, months: 0 };
@@ -83,23 +69,23 @@ check("in any window, a new verse moves neither a tin that's in reach nor the mo
     await tab.resize(width, height);
     for (const [number, isInReach] of [[12, true], [17, true], [24, true], [17, false]]) {
       const [tunes, isSown] = [oneOf([8, 24, 24]), oneOf([false, true])];
-      await tab.run(garden => localStorage.setItem("garden", garden), gardens.get(number));
+      await tab.store("garden", gardens.get(number));
       await setUp(tab, tunes);
-      if (isSown) await tab.run(() => document.querySelector("[aria-label^=Sow]").click());
+      if (isSown) await tab.press("Sow Midnight Hornpipe");
       const top = await putFirstRowAt(tab, height * oneOf(isInReach ? [0.5, 0.5, 0.3, 0.1, -0.2] : [1.02, 1.3]));
       const watched = top <= height / 2 + 1 ? "tin" : top > height && number % 12 !== 0 ? "months" : null;
       if (!watched) continue;
 
       tried[watched]++;
-      const moved = await tab.run(async selector => {
-        const before = topOf(selector);
-        await growTo(growing() + 1);
-        return topOf(selector) - before;
-      }, watched === "tin" ? ".tin li" : "ol > li:nth-child(3)");
-      if (Math.abs(moved) > (watched === "tin" ? 2 : 0)) {
-        throw new Error(`the ${watched} moved by ${moved}, in ${JSON.stringify({ width, height, number, tunes, isSown, top })}`);
-      }
+      const selector = watched === "tin" ? ".tin li" : "ol > li:nth-child(3)";
+      const before = (await tab.boxOf(selector)).top;
+      await tab.growTo(number + 1);
+      const moved = (await drawnTop(tab, selector)) - before;
+      expect(
+        Math.abs(moved) <= (watched === "tin" ? 2 : 0),
+        `the ${watched} moved by ${moved}, in ${JSON.stringify({ width, height, number, tunes, isSown, top })}`,
+      );
     }
   }
-  expectSame(tried.tin >= 16 && tried.months >= 4, true);
+  expect(tried.tin >= 16 && tried.months >= 4, `it only tried ${JSON.stringify(tried)}`);
 });

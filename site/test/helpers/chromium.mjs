@@ -71,7 +71,9 @@ export class Browser {
 
     let unread = "";
     this.#child.stdio[4].setEncoding("utf8").on("data", text => {
-      const messages = (unread + text).split("\0");
+      // A recording comes in hundreds of pieces, so only the newest is searched for a message's end.
+      const messages = text.split("\0");
+      messages[0] = unread + messages[0];
       unread = messages.pop();
       for (const { id, result, error } of messages.map(it => JSON.parse(it))) {
         if (error) this.#replies.get(id)?.reject(new Error(error.message));

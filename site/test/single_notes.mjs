@@ -1,8 +1,9 @@
+#!/usr/bin/env node
 // Plays the page a beat at a time, and checks single notes as they reach the speakers. The echo is
 // left out, since it would hide a note that's cut short.
-import { beat, between, check, click, isStruck, level, pitchOf, range, runChecks } from "./ear.js";
-
-const { wait, omitEcho, recordedTime, recording } = window.rig;
+import { check, expect } from "./helpers/check.mjs";
+import { beat, between, isStruck, level, pitchOf, range } from "./helpers/ear.mjs";
+import { SimulatedTab } from "./helpers/simulated_tab.mjs";
 
 const voices = [
   { name: "hum", overtone: 2, ring: 3.4 },
@@ -20,66 +21,67 @@ const ripeVerse = {
 };
 
 // Has a paused, muted page play its next beat and ring out. Gives the time when that beat began.
-async function playOneBeat() {
-  await click("Listen");
-  const began = recordedTime();
-  await click("Pause");
-  await wait(4.5);
-  await click("Mute");
+async function playOneBeat(tab) {
+  await tab.press("Listen");
+  const began = await tab.recordedTime();
+  await tab.press("Pause");
+  await tab.wait(4.5);
+  await tab.press("Mute");
   return began;
 }
 
-async function skipBeats(count) {
-  await click("Resume");
-  await wait((count - 1) * beat);
-  await click("Pause");
-  await wait(beat);
+async function skipBeats(tab, count) {
+  await tab.press("Resume");
+  await tab.wait((count - 1) * beat);
+  await tab.press("Pause");
+  await tab.wait(beat);
 }
 
 // The comb comes to the low arm in a harvest's tenth beat, with the second of its three notes.
-async function combTheLowArm() {
-  while (!document.querySelector(".progress").textContent.startsWith("Harvest")) await wait(beat);
-  await click("Pause");
-  await wait(beat);
-  await skipBeats(8);
+async function combTheLowArm(tab) {
+  await tab.waitForHarvest();
+  await tab.press("Pause");
+  await tab.wait(beat);
+  await skipBeats(tab, 8);
   const times = [];
   for (const _ of range(0, 5)) {
-    const began = await playOneBeat();
+    const began = await playOneBeat(tab);
     times.push(...range(0, 3).map(turn => began + (0.3 + turn / 3) * beat));
   }
   return range(0, 13).map(place => ({ place, time: times[13 - place] }));
 }
 
-async function playRipeNotes() {
-  document.querySelector("[aria-label='Hear No. 1 again']").click();
-  await wait(0);
-  await click("Mute");
-  await click("Pause");
-  await wait(beat);
+async function playRipeNotes(tab) {
+  await tab.press("Hear No. 1 again");
+  await tab.press("Mute");
+  await tab.press("Pause");
+  await tab.wait(beat);
 
   // That leaves seven beats of the harvest, and then the rest that a sway begins with.
-  await skipBeats(8);
+  await skipBeats(tab, 8);
   const notes = [];
   for (const [i, voice] of voices.entries()) {
-    const menu = document.querySelector(`select:has([value=${voice.name}])`);
-    menu.value = voice.name;
-    menu.dispatchEvent(new Event("change", { bubbles: true }));
+    await tab.run(name => {
+      const menu = document.querySelector(`select:has([value=${name}])`);
+      menu.value = name;
+      menu.dispatchEvent(new Event("change", { bubbles: true }));
+    }, voice.name);
     for (const side of ["low", "high"]) {
       const pitch = pitchOf(side, ripeVerse[side].colonies[i].place);
-      notes.push({ ...voice, side, pitch, time: (await playOneBeat()) + beat / 2 });
+      notes.push({ ...voice, side, pitch, time: (await playOneBeat(tab)) + beat / 2 });
     }
   }
   return notes;
 }
 
-function checkRipeNote(samples, { name, overtone, ring, side, pitch, time }) {
+async function checkRipeNote(samples, { name, overtone, ring, side, pitch, time }) {
   const heard = (frequency, age) =>
     level(between(samples, time + age - 0.05, time + age + 0.05), frequency);
 
   // The note's level, against one that fades evenly by 60 decibels over the ring.
   const unfaded = age => heard(pitch, age) * 1000 ** (age / ring);
 
-  check(`a ripe ${side} note in ${name} has its overtone, its beating and its whole ring`, expect => {
+  await check(`a ripe ${side} note in ${name} has its overtone, its beating and its whole ring`, () => {
     const color = heard(overtone * pitch, 0.1);
     expect(color > 0.06 * heard(pitch, 0.1), `its overtone is only ${color}`);
     expect(heard(overtone * pitch, ring / 2) > color / 500, "its overtone is cut short");
@@ -96,25 +98,21 @@ function checkRipeNote(samples, { name, overtone, ring, side, pitch, time }) {
   });
 }
 
-async function listenToSingleNotes() {
-  omitEcho();
-  const combed = await combTheLowArm();
-  const ripeNotes = await playRipeNotes();
-  const { left, right } = await recording();
+await check("the page can be played a beat at a time", async browser => {
+  const tab = await SimulatedTab.open(browser);
+  await tab.startWith("garden", JSON.stringify({ harvests: [ripeVerse] }));
+  await tab.visitUnpainted();
+  await tab.run(() => simulation.omitEcho());
+  const combed = await combTheLowArm(tab);
+  const ripeNotes = await playRipeNotes(tab);
+  const { left, right } = await tab.recording();
   const both = left.map((it, i) => it + right[i]);
 
-  check("the comb is heard on all 13 of the low arm's bristles", expect => {
+  await check("the comb is heard on all 13 of the low arm's bristles", () => {
     for (const { place, time } of combed) {
       expect(isStruck(both, "low", place, time), `${place} is missed`);
     }
   });
 
-  for (const note of ripeNotes) checkRipeNote(both, note);
-}
-
-if (localStorage.getItem("garden")) {
-  await runChecks(listenToSingleNotes);
-} else {
-  localStorage.setItem("garden", JSON.stringify({ harvests: [ripeVerse] }));
-  location.reload();
-}
+  for (const note of ripeNotes) await checkRipeNote(both, note);
+});

@@ -1,7 +1,7 @@
-// Runs before the page. It gives the page a clock that moves only when a check waits, luck that's
-// the same on every run, and an AudioContext that records. So a slow machine hears the same sound.
-window.rig = (() => {
-  const sampleRate = 24_000;
+// Runs in the browser, before the page. It gives the page a clock that moves only when a script
+// waits, luck that's the same on every run, and an AudioContext that records. So a slow machine hears
+// the same sound. The function is sent as text, so it can use nothing from outside itself.
+export function simulate(sampleRate) {
   let longestRecording = 60;
 
   let now = 0;
@@ -14,7 +14,8 @@ window.rig = (() => {
   };
   window.clearTimeout = id => timers.delete(id);
 
-  // There are no frames, as in a hidden tab.
+  // The page gets no frames, as in a hidden tab.
+  const nextFrame = requestAnimationFrame.bind(window);
   window.requestAnimationFrame = () => 0;
 
   let luck = 1;
@@ -65,6 +66,11 @@ window.rig = (() => {
     }
   }
 
+  async function draw() {
+    await wait(0);
+    for (let i = 0; i < 3; i++) await new Promise(nextFrame);
+  }
+
   // Time passes and no timer runs, as when a laptop's lid is shut.
   function doze(seconds) {
     moveTo(now + seconds * 1000);
@@ -104,12 +110,16 @@ window.rig = (() => {
 
   const recordedTime = () => recorder.currentTime;
 
-  // All that has reached the speakers since the sound was first switched on.
-  async function recording() {
-    const sound = await recorder.startRendering();
-    const [left, right, tapped] = [0, 1, 2].map(channel => sound.getChannelData(channel));
-    return { left, right, tapped };
+  function toBase64(samples) {
+    const reader = new FileReader();
+    reader.readAsDataURL(new Blob([samples]));
+    return new Promise(resolve => (reader.onload = () => resolve(reader.result.split(",")[1])));
   }
 
-  return { sampleRate, wait, doze, interrupt, setHidden, omitEcho, tapLimiter, recordedTime, recording };
-})();
+  async function recording() {
+    const sound = await recorder.startRendering();
+    return Promise.all([0, 1, 2].map(channel => toBase64(sound.getChannelData(channel))));
+  }
+
+  window.simulation = { wait, draw, doze, interrupt, setHidden, omitEcho, tapLimiter, recordedTime, recording };
+}

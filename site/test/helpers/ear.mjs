@@ -1,16 +1,7 @@
-// What the checks share: ways to work the page, measure its sound and report. Times are in seconds.
-const { sampleRate, wait } = window.rig;
+// Measures a recording. Times are in seconds. The beat and the pitches are written out again here,
+// so that a slip in the page's own doesn't change them too.
+export const sampleRate = 24_000;
 export const beat = 0.27;
-
-export async function click(label) {
-  [...document.querySelectorAll("button")].find(it => it.textContent.trim() === label).click();
-  await wait(0);
-}
-
-export async function press(label) {
-  document.querySelector(`[aria-label='${label}']`).click();
-  await wait(0);
-}
 
 export const range = (from, to) => Array.from({ length: to - from }, (_, i) => from + i);
 export const between = (samples, from, to) => samples.subarray(from * sampleRate, to * sampleRate);
@@ -38,26 +29,4 @@ export function pitchOf(side, place) {
 export function isStruck(samples, side, place, time) {
   const tick = from => level(between(samples, from, from + 0.02), 6 * pitchOf(side, place));
   return tick(time) > 0.002 && tick(time) > 3 * tick(time - 0.02);
-}
-
-const results = [];
-
-export function check(title, body) {
-  const failures = [];
-  body((holds, otherwise) => holds || failures.push(otherwise));
-  results.push({ title, failure: failures.join("; ") });
-}
-
-export async function runChecks(...steps) {
-  try {
-    // Nothing here needs the picture to be painted, which is slow.
-    document.body.style.display = "none";
-    await wait(0);
-    for (const step of steps) await step();
-  } catch (error) {
-    results.push({ title: "the checks run to their end", failure: error.stack });
-  }
-
-  // The page's content policy may not allow a request, so listen.mjs reads this from Chromium's log.
-  console.log(`results: ${encodeURIComponent(JSON.stringify(results))}`);
 }
