@@ -1,3 +1,4 @@
+#!/usr/bin/env node
 // Turns a page down to 0 and up again from a second tab, while it's really hidden.
 import { setTimeout as sleep } from "node:timers/promises";
 import { check, expectSame } from "../test/helpers/check.mjs";

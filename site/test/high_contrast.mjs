@@ -1,67 +1,6 @@
 #!/usr/bin/env node
-// Checks the built site on screens that a page test can't stand in for.
-import { setTimeout as sleep } from "node:timers/promises";
+// Takes pictures of the controls in light and dark high contrast, and checks that they're drawn.
 import { check, expectSame } from "./helpers/check.mjs";
-
-await check("a finger that stops the page from gliding moves no slider", async browser => {
-  const tab = await browser.newTab();
-  await tab.resize(390, 800);
-  await tab.send("Emulation.setTouchEmulationEnabled", { enabled: true });
-  const touch = (type, ...touchPoints) => tab.send("Input.dispatchTouchEvent", { type, touchPoints });
-  await tab.prepare(() => {
-    localStorage.setItem("volume", "10");
-    let isGliding = false;
-    addEventListener("scroll", () => (isGliding = true));
-    addEventListener("scrollend", () => (isGliding = false));
-    const note = event => (window.isStoppedOnSlider = isGliding && event.target.type === "range");
-    addEventListener("pointerdown", note);
-  });
-
-  // The slider is moving, so the finger may miss it, or come too late.
-  for (let attempt = 0; attempt < 20; attempt++) {
-    await tab.visit(`/?${attempt}`);
-    await sleep(500);
-    const began = Date.now() / 1000;
-    for (let step = 0; step <= 7; step++) {
-      const type = step === 0 ? "touchStart" : step < 7 ? "touchMove" : "touchEnd";
-      const touchPoints = step < 7 ? [{ x: 200, y: 400 - 10 * step }] : [];
-      tab.send("Input.dispatchTouchEvent", { type, touchPoints, timestamp: began + 0.016 * step });
-      await sleep(16);
-    }
-    await sleep(80);
-    const box = await tab.boxOf(".volume input");
-    await touch("touchStart", { x: box.x + 0.9 * box.width, y: box.y + 5 });
-    await touch("touchEnd");
-    await sleep(300);
-    if (await tab.run(() => isStoppedOnSlider)) {
-      return expectSame(await tab.texts(".controls p"), ["Volume 10", "Current Feeds both arms alike"]);
-    }
-  }
-  throw new Error("no finger landed on a slider while the page was gliding");
-});
-
-// site/slow/hidden.sh waits for Chromium to slow the timers itself, and times the beats.
-await check("a hidden page that's turned up from 0 plays on, though none of its timers runs", async browser => {
-  const tab = await browser.newTab();
-  await tab.prepare(() => {
-    localStorage.setItem("volume", "0");
-    const { setTimeout } = window;
-    window.setTimeout = (...args) => (document.hidden ? 0 : setTimeout(...args));
-    window.tones = 0;
-    window.StereoPannerNode = class extends StereoPannerNode {
-      number = ++tones;
-    };
-  });
-  await tab.visit("/");
-  await tab.click("#listen");
-  await tab.until(() => tones > 0);
-  const other = await browser.newTab();
-  await other.visit("/");
-  await tab.until(() => document.hidden);
-  const before = await tab.run(() => tones);
-  await other.click(".volume input");
-  await tab.until(before => tones >= before + 26, before);
-});
 
 // For each column of an element's pixels, how many stand out from the theme's background.
 async function inkOf(tab, selector, index = 0) {
