@@ -102,7 +102,9 @@ test "a swipe up from either slider only scrolls" with test_tabs, Speaker = Fake
   always(
     () => settings(tab) == as_opened,
     () => {
-      touch(tab, slider, 0.9, [(drift, -200.0)])
+      // A busy Chromium can lose half of a swipe's first move, so the finger goes well on from
+      // there.
+      touch(tab, slider, 0.9, [(drift, -200.0), (drift, -300.0), (drift, -400.0)])
       tab.finger_up()
       wait(1s)
     },
