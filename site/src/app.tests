@@ -1,7 +1,7 @@
 import test_tabs { BrowserTab, becomes_true, css, wait }
 import ./helpers {
   bristles_with, comes_true, crab_drawn, fill_tin, grown_garden, grown_tunes, open_garden,
-  open_saved,
+  open_saved, wait_for_harvest,
 }
 import ./point
 
@@ -33,7 +33,7 @@ test "a paused crab keeps still, and goes on from where it was" {
 test "the crab combs the crop into its mouth, and leaves five specks where notes were" {
   set_time_limit(120s)
   tab = open_garden()
-  expect comes_true(() => tab.has_text(css(".progress"), "Harvest"))
+  wait_for_harvest(tab)
   crop = bristles_with(tab, "ripe")
   expect crop.size == 9
   expect comes_true(() => tab.count(css(".comb")) > 0)

@@ -1,14 +1,11 @@
 import test_tabs { BrowserTab, css, role, wait }
-import ./bristles { Bristle }
-import ./helpers { FakeSpeaker, bristles_with, comes_true, grown_garden, open_garden, open_saved }
+import ./helpers {
+  FakeSpeaker, bristles_with, comes_true, grown_garden, marks, open_garden, open_saved,
+  wait_for_harvest,
+}
 import ./speaker { Speaker }
 
 with test_tabs, Speaker = FakeSpeaker {}
-
-// The bristles that a row of the calendar has such a mark for, going by one of its attributes.
-fn marked(tab: BrowserTab, row: Int, mark: Str, attribute: Str = "cx") -> List<Bristle> {
-  helpers.marked_at(tab, "ol > li:nth-child({row}) {mark}", attribute)
-}
 
 test "the calendar shows what grew on the arms, and traces the next verse to what was missed" {
   set_time_limit(120s)
@@ -17,20 +14,20 @@ test "the calendar shows what grew on the arms, and traces the next verse to wha
   expect tab.is_disabled("Earlier year") and tab.is_disabled("Later year")
   wait(30s)
   crop = bristles_with(tab, "cluster")
-  expect crop.size == 9 and marked(tab, 1, ".growing") == crop
+  expect crop.size == 9 and marks(tab, 1, ".growing") == crop
 
   wait(12s)
   specks = bristles_with(tab, "cluster")
-  expect specks.size == 5 and marked(tab, 1, ".missed") == specks
-  expect marked(tab, 1, ".eaten") == crop.filter(it => not specks.has(it))
+  expect specks.size == 5 and marks(tab, 1, ".missed") == specks
+  expect marks(tab, 1, ".eaten") == crop.filter(it => not specks.has(it))
   expect tab.texts(css(".variety b")) == ["Early Murmur", "Pale Murmur"]
   expect tab.texts(css(".variety small")) == ["No. 1, from the packet", "No. 2, from No. 1"]
   expect tab.texts(css("li[aria-current=true] .month")) == ["Apr"]
 
   wait(14s)
-  expect marked(tab, 1, ".missed") == specks and marked(tab, 2, "line", attribute: "x1") == specks
+  expect marks(tab, 1, ".missed") == specks and marks(tab, 2, "line", attribute: "x1") == specks
   grown = bristles_with(tab, "cluster")
-  expect grown.size == 9 and marked(tab, 2, "line", attribute: "x2") == grown
+  expect grown.size == 9 and marks(tab, 2, "line", attribute: "x2") == grown
 }
 
 test "a year's page begins with its parent, and the pages turn as far as the record goes" {
@@ -48,23 +45,13 @@ test "a year's page begins with its parent, and the pages turn as far as the rec
   expect tab.texts(css(".year")) == ["Year 2"] and tab.count(css(".variety")) == 13
 }
 
-// Waits for this verse's harvest, which is when the next one begins.
-fn wait_for_harvest(tab: BrowserTab, number: Int) {
-  for _ in 0..100 {
-    if (tab.stored(:local, "garden") else "").contains("\"number\":{number},") { return }
-    wait(1s)
-  }
-
-  panic("it was never harvested")
-}
-
 test "a ▷ that was reached by the Tab key keeps the calendar on its year" {
   set_time_limit(240s)
   tab = open_saved(grown_garden(11))
   tab.focus("Pause")
   for _ in 1..=11 { tab.press("tab") }
   expect tab.is_focused(role(:button, "Hear No. 5 again"))
-  wait_for_harvest(tab, 12)
+  wait_for_harvest(tab, step: 2s)
   expect tab.texts(css(".year")) == ["Year 1"]
   tab.press("enter")
   expect comes_true(() => tab.is_visible("No. 5 · Dwarf Shanty"))
@@ -72,8 +59,8 @@ test "a ▷ that was reached by the Tab key keeps the calendar on its year" {
   expect tab.texts(css(".year")) == ["Year 1"]
   tab.click("Later year")
   expect tab.texts(css(".year")) == ["Year 2"] and tab.is_visible("No. 13, from No. 12")
-  for number in 13..=24 { wait_for_harvest(tab, number) }
-  expect tab.texts(css(".year")) == ["Year 3"]
+  for _ in 13..=24 { wait_for_harvest(tab, step: 2s) }
+  expect tab.texts(css(".year")) == ["Year 3"] and tab.is_visible("No. 25, from No. 24")
 }
 
 type Step = click | tap | press(key: Text) | focus_elsewhere
@@ -104,7 +91,7 @@ test "the year waits just for a ▷ that the keyboard is on, however the focus g
   }
 
   focused = tab.texts(css("li:has(:focus) small"))
-  wait_for_harvest(tab, 24)
+  wait_for_harvest(tab, step: 2s)
   expect tab.texts(css(".year")) == [if is_held { "Year 2" } else { "Year 3" }]
   if is_held {
     expect focused.size == 1 and tab.texts(css("li:has(:focus) small")) == focused
@@ -127,7 +114,7 @@ test "a calendar that was turned back follows a new packet into its second year"
   expect tab.texts(css(".year")) == ["Year 1"]
   tab.click("New packet")
   tab.click("Dig it up")
-  for number in 1..=12 { wait_for_harvest(tab, number) }
+  for _ in 1..=12 { wait_for_harvest(tab, step: 2s) }
   wait(6s)
   expect tab.texts(css(".ribbon")) == ["No. 13 · Woolly Nocturne"]
   expect tab.texts(css(".year")) == ["Year 2"] and tab.is_visible("No. 13, from No. 12")
@@ -137,7 +124,7 @@ test "a Keep that the keyboard is on holds the year too" {
   set_time_limit(120s)
   tab = open_saved(grown_garden(11))
   tab.press_in("Keep No. 5", "enter")
-  wait_for_harvest(tab, 12)
+  wait_for_harvest(tab, step: 2s)
   expect tab.texts(css(".year")) == ["Year 1"] and tab.is_focused("Kept No. 5")
 }
 
@@ -163,7 +150,7 @@ test "on a phone, empty months are at most half as tall, and a new one's lines m
   expect not tab.overflows_horizontally(css(".month"))
   expect tab.bounding_boxes(css(".month")).all(it => it.height >= 16.0)
 
-  wait_for_harvest(tab, 1)
+  wait_for_harvest(tab, step: 2s)
   grown = tab.bounding_boxes(css("ol > li"))
   expect grown[..3].map(it => it.height) == [rows[0].height, rows[0].height, rows[2].height]
   specks = tab.bounding_boxes(css("ol > li:nth-child(1) .missed"))

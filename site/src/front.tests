@@ -1,7 +1,7 @@
 import random
 import sim { always }
 import test_tabs { BrowserTab, css, open_blank_tab, role, wait }
-import ./helpers { FakeSpeaker, comes_true, open_garden }
+import ./helpers { FakeSpeaker, comes_true, open_garden, slid_to }
 import ./speaker { Speaker }
 
 test "nudges move the current a step at a time, and stop at its ends" with test_tabs {
@@ -91,8 +91,6 @@ fn settings(tab: BrowserTab) -> List<Text> {
 }
 
 const as_opened: List<Text> = ["10", "0", "10", "Volume 10", "Current Feeds both arms alike"]
-
-fn slid_to() -> List<Int> { Speaker.set_volume.calls.map(call => Int(call.args.setting)) }
 
 test "a swipe up from either slider only scrolls" with test_tabs, Speaker = FakeSpeaker {} {
   set_time_limit(120s)

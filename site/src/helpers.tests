@@ -7,7 +7,7 @@ import ./dots
 import ./garden { Garden }
 import ./record { Saved }
 import ./speaker { Speaker }
-import ./tone { Tone }
+import ./tone { Partial, Tone }
 import ./tune { Tune }
 import ./verse { Verse }
 import ./volume { Volume }
@@ -23,6 +23,16 @@ pub FakeSpeaker is Speaker {
 }
 
 pub fn tones_played() -> List<Tone> { Speaker.play.calls.map(call => call.args.tone) }
+
+// A bare bristle only ticks, which is over in less than a tenth of a second.
+pub fn rings(sound: Partial) -> Bool { sound.decay > 0.1 }
+
+pub fn bristles_rung() -> List<Bristle> {
+  tones_played().filter(it => rings(it.partials[0])).map(it => it.bristle)
+}
+
+// Each setting that the speaker has been given while it was on.
+pub fn slid_to() -> List<Int> { Speaker.set_volume.calls.map(call => Int(call.args.setting)) }
 
 // A test runs every frame, so this asks for few of them.
 pub fn open_garden(frame_rate: Int = 1) -> BrowserTab {
@@ -61,14 +71,25 @@ pub fn open_saved(saved: Garden) -> BrowserTab {
 }
 
 // Waits up to a minute for this. It looks once a beat, which is much quicker than `becomes_true`.
-pub fn comes_true(condition: fn() -> Bool) -> Bool {
-  for _ in 0..222 {
+pub fn comes_true(condition: fn() -> Bool, step: Duration = 270ms) -> Bool {
+  for _ in 0..60_000 / step.ms() {
     if condition() { return true }
-    wait(270ms)
+    wait(step)
   }
 
   false
 }
+
+pub fn is_harvesting(tab: BrowserTab) -> Bool { tab.has_text(css(".progress"), "Harvest") }
+
+// Waits for the next comb to begin, and leaves the clock within a step of that. Longer steps are
+// quicker, but have to be shorter than a harvest's six seconds.
+pub fn wait_for_harvest(tab: BrowserTab, step: Duration = 270ms) {
+  expect comes_true(() => not is_harvesting(tab), step: step)
+  expect comes_true(() => is_harvesting(tab), step: step)
+}
+
+pub fn notices(tab: BrowserTab) -> List<Text> { tab.texts(css(".back [role=alert]")) }
 
 // A tune as it would be read from the tin, if it can be.
 pub fn read_tune(low: [Int], high: [Int], habit: Int = 0) -> Tune? {
@@ -85,9 +106,12 @@ pub fn tune_on(low: [Int], high: [Int], habit: Int = 0) -> Tune {
 // The tunes of a garden's first harvests.
 pub fn grown_tunes(count: Int) -> List<Tune> { grown_garden(count).harvests.map(it => Tune.of(it)) }
 
+// How a tin that lists these tunes is saved, even if no tin could hold them.
+pub fn tin_text(tunes: [Tune]) -> Text { "\{\"tunes\":{json.encode(tunes)}}" }
+
 // Saves a tin that lists these tunes, as another tab would.
-pub fn fill_tin(tab: BrowserTab, tunes: [Tune]) {
-  tab.store(:unsent, "tin", "\{\"tunes\":{json.encode(tunes)}}")
+pub fn fill_tin(tab: BrowserTab, tunes: [Tune], is_heard: Bool = true) {
+  tab.store(:unsent, "tin", tin_text(tunes), is_heard: is_heard)
 }
 
 pub fn tin_names(tab: BrowserTab) -> List<Text> { tab.texts(css(".tin .name")) }
@@ -97,6 +121,11 @@ pub fn marked_at(tab: BrowserTab, selector: Str, attribute: Str = "cx") -> List<
   bristles.all.filter(it => {
     tab.count(css("{selector}[{attribute}='{dots.across(it.side, it.place)}%']")) > 0
   })
+}
+
+// The marks in a row of the calendar, counting from 1.
+pub fn marks(tab: BrowserTab, row: Int, mark: Str, attribute: Str = "cx") -> List<Bristle> {
+  marked_at(tab, "ol > li:nth-child({row}) {mark}", attribute)
 }
 
 // The dots in a row of the tin, counting from 1.

@@ -1,8 +1,8 @@
 import json
 import test_tabs { BrowserTab, css, open_blank_tab, open_tab, role, wait }
 import ./helpers {
-  FakeSpeaker, bristles_with, fill_tin, grown_garden, grown_tunes, marked_at, notes_of, open_saved,
-  tin_names, tones_played,
+  FakeSpeaker, bristles_rung, bristles_with, fill_tin, grown_garden, grown_tunes, marked_at,
+  notes_of, open_saved, tin_dots, tin_names,
 }
 import ./record { Saved }
 import ./rhythm { beat_length }
@@ -45,12 +45,11 @@ test "a shared link offers its tune, which is played on its bristles and saved o
   tab.click("Hear the offered Dwarf Lullaby")
   wait(beat_length * 32)
   expect tab.texts(css(".ribbon")) == ["Dwarf Lullaby"] and bristles_with(tab, "cluster") == notes
-  rung = tones_played().filter(it => it.partials[0].decay > 0.1).map(it => it.bristle)
-  expect Set.of(rung) == Set.of(notes)
+  expect Set.of(bristles_rung()) == Set.of(notes)
   expect tab.stored(:local, "garden") == calendar and tab.stored(:unsent, "tin") is none
 
   tab.click("Keep the offered Dwarf Lullaby")
-  expect tin_names(tab) == ["Dwarf Lullaby"] and helpers.tin_dots(tab, 1) == notes
+  expect tin_names(tab) == ["Dwarf Lullaby"] and tin_dots(tab, 1) == notes
   expect tab.name_of(css(".requested")) == "Stop the offered Dwarf Lullaby"
   expect open_tab(address, browser: "phone").is_visible("Kept the offered Dwarf Lullaby")
 }

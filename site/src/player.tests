@@ -2,8 +2,8 @@ import random
 import test_tabs { BrowserTab, css, open_blank_tab, wait }
 import ./bristles { Bristle, Place }
 import ./helpers {
-  FakeSpeaker, bristles_with, crab_drawn, grown_garden, open_garden, open_saved, tones_played,
-  comes_true, tuft,
+  FakeSpeaker, bristles_rung, bristles_with, crab_drawn, grown_garden, is_harvesting, open_garden,
+  open_saved, rings, tones_played, tuft, wait_for_harvest,
 }
 import ./point { Point }
 
@@ -64,7 +64,7 @@ test "each tone lights its own bristle, and rings only if that has bacteria" {
     (lit, grown) = (bristles_with(tab, "glow"), bristles_with(tab, "cluster"))
     for played in tones_played()[before..] {
       expect lit.has(played.bristle)
-      expect (played.partials[0].decay > 0.1) == grown.has(played.bristle)
+      expect rings(played.partials[0]) == grown.has(played.bristle)
     }
 
     expect lit.size <= 6
@@ -166,7 +166,7 @@ test "an old tune is played on the bristles, and then the growing one comes back
   expect tab.is_visible("No. 1 · Early Murmur")
   expect tab.is_visible("Played from memory, while No. 4 waits.")
   expect bristles_with(tab, "cluster") == first_tune
-  rung = tones_played().filter(it => it.partials[0].decay > 0.1).map(it => it.bristle)
+  rung = bristles_rung()
   expect rung.size == 2 * first_tune.size and Set.of(rung) == Set.of(first_tune)
   wait(beat_length)
   expect bristles_with(tab, "cluster") == specks and tab.is_visible("Hear No. 1 again")
@@ -227,7 +227,7 @@ test "through a whole sway, each bristle is drawn in its own stream as it sounds
 test "the comb's run is heard a note at a time, each as the comb is drawn on its bristle" {
   set_time_limit(120s)
   tab = open_garden()
-  expect comes_true(() => tab.has_text(css(".progress"), "Harvest"))
+  wait_for_harvest(tab)
   crop = bristles_with(tab, "ripe")
   tab.click("Listen")
   tab.set_frame_rate(60)
@@ -354,7 +354,7 @@ test "a page that's paused and hidden at once is still when it's shown" {
 test "a harvest that's paused and resumed several times is heard whole, under the comb" {
   set_time_limit(120s)
   tab = open_garden()
-  expect comes_true(() => tab.has_text(css(".progress"), "Harvest"))
+  wait_for_harvest(tab)
   tab.click("Listen")
   tab.set_frame_rate(100)
   presses = [136, 141, 146, 200, 205, 210, 215, 232, 260, 265, 300, 400, 405, 410]
@@ -374,10 +374,7 @@ test "however Pause and Resume are pressed, each note is played once, in order, 
   }
 
   tab = open_garden()
-  if is_harvest {
-    expect comes_true(() => tab.has_text(css(".progress"), "Harvest"))
-  }
-
+  if is_harvest { wait_for_harvest(tab) }
   tab.click("Listen")
   tab.set_frame_rate(100)
   a_sway = bristles.places.flat_map(place => [low(12 - place), high(place)])
@@ -394,7 +391,7 @@ test "every sway of a verse sounds each bristle twice, and then the comb sounds 
   tab.click("Listen")
   var is_harvest = false
   while not is_harvest {
-    is_harvest = tab.has_text(css(".progress"), "Harvest")
+    is_harvest = is_harvesting(tab)
     before = tones_played().size
     wait(beat_length * (if is_harvest { 22 } else { 32 }))
     sounded = tones_played()[before..].map(it => it.bristle)

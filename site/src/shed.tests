@@ -1,7 +1,8 @@
 import test_tabs { BrowserTab, css, role, wait }
 import ./almanac
 import ./helpers {
-  FakeSpeaker, bristles_with, comes_true, crab_drawn, grown_garden, open_garden, open_saved,
+  FakeSpeaker, bristles_with, comes_true, crab_drawn, grown_garden, notices, open_garden,
+  open_saved, tin_names, wait_for_harvest,
 }
 import ./speaker { Speaker }
 
@@ -11,8 +12,6 @@ const damage_notice = "The saved calendar couldn't be read, so a new packet was 
 
 // The build before the tin wrote this.
 const before_the_tin: Str = embed "before_the_tin.json"
-
-fn notices(tab: BrowserTab) -> List<Text> { tab.texts(css(".back [role=alert]")) }
 
 fn saved_numbers(tab: BrowserTab) -> List<Int> {
   text = tab.stored(:local, "garden") else return []
@@ -66,7 +65,8 @@ test "a damaged save is announced, and that stays until it's dismissed" {
   tab.store(:local, "garden", "kelp")
   tab.reload()
   expect tab.is_visible("No. 1 · Early Murmur") and notices(tab) == [damage_notice]
-  expect comes_true(() => tab.is_visible("Hear No. 1 again"))
+  wait_for_harvest(tab)
+  expect tab.is_visible("Hear No. 1 again")
   expect notices(tab) == [damage_notice] and tab.stored(:local, "garden.unread") == "kelp"
   tab.click("Dismiss")
   expect notices(tab).is_empty()
@@ -151,10 +151,11 @@ test "of two tabs that grow at once, the one that isn't being saved says so" {
   behind = open_garden()
   expect behind.count(role(:alert)) == 0
   newest = "Hear No. {harvest_count + 1} again"
-  expect comes_true(() => ahead.is_visible(newest))
+  wait_for_harvest(ahead)
+  expect ahead.is_visible(newest)
   kept = ahead.stored(:local, "garden")
-  expect comes_true(() => behind.is_visible(newest))
-  expect behind.stored(:local, "garden") == kept
+  wait_for_harvest(behind)
+  expect behind.is_visible(newest) and behind.stored(:local, "garden") == kept
   expect ahead.count(role(:alert)) == 0 and behind.has_text(role(:alert), "isn’t being kept")
   behind.reload()
   expect behind.is_visible(newest) and behind.count(role(:alert)) == 0
@@ -181,10 +182,12 @@ test "harvests that found no room are saved once there is some" {
   set_time_limit(120s)
   tab = open_saved(grown_garden(3))
   tab.set_storage_full(true)
-  expect comes_true(() => tab.is_visible("No. 5, from No. 4"))
+  wait_for_harvest(tab)
+  expect tab.is_visible("No. 5, from No. 4")
   expect tab.has_text(css("body"), "couldn't be saved") and tab.count(css(".supplanted")) == 0
   tab.set_storage_full(false)
-  expect comes_true(() => tab.is_visible("No. 6, from No. 5"))
+  wait_for_harvest(tab)
+  expect tab.is_visible("No. 6, from No. 5")
   tab.reload()
   expect tab.count(css(".variety")) == 6
 }
@@ -239,9 +242,9 @@ test "a calendar that was saved before there was a tin opens, and any of it can 
   tab.store(:local, "garden", before_the_tin)
   tab.reload()
   expect tab.is_visible("No. 15 · Golden Reel") and notices(tab).is_empty()
-  expect helpers.tin_names(tab).is_empty()
+  expect tin_names(tab).is_empty()
   for number in 13..=14 { tab.click("Keep No. {number}") }
   tab.click("Earlier year")
   for number in 1..=12 { tab.click("Keep No. {number}") }
-  expect helpers.tin_names(tab).size == 14
+  expect tin_names(tab).size == 14
 }

@@ -1,7 +1,7 @@
 import test_tabs { BrowserTab, css, role }
 import ./helpers {
-  FakeSpeaker, fill_tin, grown_garden, grown_tunes, notes_of, open_garden, open_saved, tin_dots,
-  tin_names, throw_away,
+  FakeSpeaker, fill_tin, grown_garden, grown_tunes, notes_of, notices, open_garden, open_saved,
+  throw_away, tin_dots, tin_names, tin_text,
 }
 import ./speaker { Speaker }
 
@@ -10,8 +10,6 @@ with test_tabs, Speaker = FakeSpeaker {}
 const damage_notice = "The saved tin couldn't be read, so it starts empty."
 const full_notice = "The tin is full. Throw a tune out to make room."
 const unsaved_notice = "The tin couldn't be saved, so that tune wasn't kept."
-
-fn notices(tab: BrowserTab) -> List<Text> { tab.texts(css(".back [role=alert]")) }
 
 // site/test/lasting_tin.mjs goes on to wait for 130 harvests.
 test "kept tunes outlast a reload and a new packet" {
@@ -61,7 +59,7 @@ test "a Keep that finds no room says so, and isn't saved later" {
 
 test "a Keep loses no tune that its tab hadn't heard of" {
   tab = open_saved(grown_garden(3))
-  tab.store(:unsent, "tin", "\{\"tunes\":{json.encode(grown_tunes(1))}}", is_heard: false)
+  fill_tin(tab, grown_tunes(1), is_heard: false)
   tab.click("Keep No. 3")
   expect tin_names(tab) == ["Pale Lullaby", "Early Murmur"]
 }
@@ -123,15 +121,15 @@ test "a damaged calendar leaves the tin alone" {
 
 test "a damaged tin is announced and set aside, and leaves the calendar alone" {
   set_time_limit(120s)
-  one = "\{\"tunes\":{json.encode(grown_tunes(1))}}"
+  one = tin_text(grown_tunes(1))
   damaged = each(
     "kelp",
     "",
     "{one[..one.size - 1]}",
     one.replace("tunes", "tun7s"),
     one.replace(`"low":[`, `"low":[13,`),
-    "\{\"tunes\":{json.encode(grown_tunes(1) + grown_tunes(1))}}",
-    "\{\"tunes\":{json.encode(grown_tunes(25))}}",
+    tin_text(grown_tunes(1) + grown_tunes(1)),
+    tin_text(grown_tunes(25)),
   )
   tab = open_saved(grown_garden(14))
   calendar = tab.stored(:local, "garden")
@@ -162,7 +160,7 @@ test "a tin that's damaged while the page is open is announced too" {
 
 test "a tab that missed the tin's last change catches up when its Keep is refused" {
   tab = open_saved(grown_garden(26))
-  tab.store(:unsent, "tin", "\{\"tunes\":{json.encode(grown_tunes(24))}}", is_heard: false)
+  fill_tin(tab, grown_tunes(24), is_heard: false)
   tab.click("Keep No. 26")
   expect tab.is_visible(full_notice) and tin_names(tab).size == 24
 }

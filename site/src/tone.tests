@@ -31,7 +31,7 @@ test "a bristle has its own pitch in the water and under the comb, and rings onl
   bristle = each(bristles.all)
   for sound in [first_sound(bristle, a_sway, 0), first_sound(bristle, a_harvest, 0)] {
     expect sound.frequency == Tuning.meadow.frequency(bristle)
-    expect (sound.decay > 0.1) == (Verse.first(0).ripeness(bristle) > 0)
+    expect helpers.rings(sound) == (Verse.first(0).ripeness(bristle) > 0)
   }
 }
 

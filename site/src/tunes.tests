@@ -1,8 +1,8 @@
 import json
 import test_tabs { BrowserTab, css, role, wait }
 import ./helpers {
-  FakeSpeaker, bristles_with, grown_tunes, throw_away, fill_tin, marked_at, open_garden, comes_true,
-  grown_garden, notes_of, open_saved, tin_names, tones_played,
+  FakeSpeaker, bristles_rung, bristles_with, comes_true, fill_tin, grown_garden, grown_tunes,
+  is_harvesting, marks, notes_of, open_garden, open_saved, throw_away, tin_names, wait_for_harvest,
 }
 import ./bristles { Bristle }
 import ./rhythm { beat_length }
@@ -26,13 +26,13 @@ test "a kept tune's ▷ is an encore, though the growing verse has the same name
   expect tab.is_visible("Played from the tin, while No. 2 waits.")
   expect tab.name_of(css(".requested")) == "Stop Pale Murmur"
   expect bristles_with(tab, "cluster") == kept and tab.count(css("li[aria-current=true]")) == 0
-  rung = tones_played().filter(it => it.partials[0].decay > 0.1).map(it => it.bristle)
+  rung = bristles_rung()
   expect rung.size == 2 * kept.size and Set.of(rung) == Set.of(kept)
 
   wait(beat_length)
   expect bristles_with(tab, "cluster") == specks and tab.count(css(".requested")) == 0
   expect tab.texts(css(".ribbon")) == ["No. 2 · Pale Murmur"]
-  expect comes_true(() => tab.is_visible("Keep No. 2"))
+  wait_for_harvest(tab)
   tab.click("Keep No. 2")
   expect tin_names(tab) == ["Pale Murmur", "Pale Murmur"]
 }
@@ -55,22 +55,11 @@ fn dwarf_lullaby() -> Tune {
 
 fn bristles_of(kept: Tune) -> List<Bristle> { bristles.all.filter(it => kept.has(it)) }
 
-// The marks in a row of the calendar, counting from 1.
-fn marks(tab: BrowserTab, row: Int, mark: Str, attribute: Str = "cx") -> List<Bristle> {
-  marked_at(tab, "ol > li:nth-child({row}) {mark}", attribute)
-}
-
 fn newest_row(tab: BrowserTab) -> Text? { tab.texts(css("ol .variety small")).last() }
 
 fn status(tab: BrowserTab) -> List<Text> { tab.texts(css(".tin [role=status]")) }
 
 const none_waiting: List<Text> = ["Sow a tune to make it the next verse."]
-
-// Waits for the comb to begin, and leaves the clock within a beat of that.
-fn wait_for_comb(tab: BrowserTab) {
-  expect comes_true(() => not tab.has_text(css(".progress"), "Harvest"))
-  expect comes_true(() => tab.has_text(css(".progress"), "Harvest"))
-}
 
 test "a sown tune is the next verse, and grows on its own bristles against the season and current" {
   set_time_limit(240s)
@@ -80,7 +69,7 @@ test "a sown tune is the next verse, and grows on its own bristles against the s
   tab.click("Sow Dwarf Lullaby")
   tab.type("Current", "-2")
   expect status(tab) == ["Dwarf Lullaby is waiting to be No. 11."]
-  wait_for_comb(tab)
+  wait_for_harvest(tab)
   expect tab.has_text(css(".progress"), "and clears the way for Dwarf Lullaby.")
   expect marks(tab, 10, ".eaten") == bristles_with(tab, "cluster")
   expect marks(tab, 10, ".missed").is_empty() and status(tab) == none_waiting
@@ -95,7 +84,7 @@ test "a sown tune is the next verse, and grows on its own bristles against the s
   for _ in 0..8 {
     expect bristles_with(tab, "cluster") == notes
     wait(4320ms - beat_length)
-    expect not tab.has_text(css(".progress"), "Harvest")
+    expect not is_harvesting(tab)
     wait(beat_length)
   }
 
@@ -115,7 +104,7 @@ test "a Sow during the comb waits for the following harvest, and another Sow rep
   tab = open_saved(grown_garden(4))
   tab.click("Keep No. 2")
   tab.click("Keep No. 4")
-  wait_for_comb(tab)
+  wait_for_harvest(tab)
   tab.click("Sow Pale Murmur")
   expect status(tab) == ["Pale Murmur is waiting to be No. 7."]
   wait(10s)
@@ -123,7 +112,7 @@ test "a Sow during the comb waits for the following harvest, and another Sow rep
   tab.click("Sow Dwarf Lullaby")
   expect status(tab) == ["Dwarf Lullaby is waiting to be No. 7."]
   expect tab.name_of(css("[aria-pressed=true]")) == "Sow Dwarf Lullaby"
-  wait_for_comb(tab)
+  wait_for_harvest(tab)
   wait(6s)
   expect tab.is_visible("No. 7 · Dwarf Lullaby") and newest_row(tab) == "No. 7, from the tin"
 }
@@ -155,7 +144,7 @@ test "a waiting tune can be canceled" {
   }
 
   expect tab.count(css(".waiting")) == 0
-  wait_for_comb(tab)
+  wait_for_harvest(tab)
   expect newest_row(tab)
     == if cancel == :new_packet { "No. 2, from No. 1" } else { "No. 7, from No. 6" }
 }
@@ -166,7 +155,7 @@ test "a reload starts a sown verse again, and its harvest is saved as sown" {
   tab = open_saved(grown_garden(5))
   fill_tin(tab, [dwarf_lullaby()])
   tab.click("Sow Dwarf Lullaby")
-  wait_for_comb(tab)
+  wait_for_harvest(tab)
   wait(each(0s, 23s))
   tab.reload()
   tab.set_frame_rate(1)
@@ -174,7 +163,7 @@ test "a reload starts a sown verse again, and its harvest is saved as sown" {
   expect bristles_with(tab, "cluster") == notes and tab.count(css(".cluster circle")) == 10
 
   throw_away(tab, "Dwarf Lullaby")
-  wait_for_comb(tab)
+  wait_for_harvest(tab)
   tab.reload()
   expect tab.texts(css("ol .variety small"))[6..] == ["No. 7, from the tin", "No. 8, from No. 7"]
   expect tab.is_visible("No. 8 · Trailing Lullaby") and tab.count(role(:alert)) == 0
@@ -192,7 +181,7 @@ test "tabs that harvest the same sown verse, and then go different ways, know wh
   behind = open_garden()
   behind.click("Keep No. 1")
   behind.click("Sow Early Murmur")
-  wait_for_comb(behind)
+  wait_for_harvest(behind)
   expect behind.is_visible("Keep this one") and not ahead.is_visible("Keep this one")
   behind.click("Keep this one")
   behind.click("Replace it")

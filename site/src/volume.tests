@@ -1,7 +1,7 @@
 import test_tabs { BrowserTab, css, open_tab, role, wait }
 import ./helpers {
   FakeSpeaker, comes_true, crab_drawn, fill_tin, grown_garden, grown_tunes, open_garden, open_saved,
-  tin_names, tones_played,
+  slid_to, tin_names, tones_played, wait_for_harvest,
 }
 import ./rhythm
 import ./speaker { Speaker }
@@ -13,8 +13,6 @@ fn shows(tab: BrowserTab, setting: Int) -> Bool {
 }
 
 fn switched_on_at() -> List<Int> { Speaker.switch_on.calls.map(call => Int(call.args.setting)) }
-
-fn slid_to() -> List<Int> { Speaker.set_volume.calls.map(call => Int(call.args.setting)) }
 
 test "a first visit is at 100, and is silent until Listen" {
   tab = open_garden()
@@ -158,7 +156,8 @@ test "a hidden page at 0 rests, and goes on from there when it's shown" {
   wait(1s)
   expect tab.is_visible("Mute") and tab.is_visible("No. 4 · Dwarf Lullaby")
   expect tab.texts(css(".keep")).size == 3 and tab.count(css(".cluster")) > 5
-  expect comes_true(() => tab.is_visible("Keep No. 4")) and slid_to().last() == 0
+  wait_for_harvest(tab)
+  expect tab.is_visible("Keep No. 4") and slid_to().last() == 0
 }
 
 test "a hidden page rests at another tab's 0, and plays on when that's turned up" {
