@@ -9,6 +9,7 @@ import ./offer { Offer }
 import ./player
 import ./shed
 import ./shelf
+import ./sound
 import ./speaker { Speaker, WebAudio }
 import ./stage { Stage }
 import ./tunes
@@ -35,17 +36,18 @@ claim before shelf.keep(_) { shelf.catch_up returned _ }
 claim before shelf.throw_out(_) { shelf.catch_up returned _ }
 
 // The garden grows, and saves a harvest, only for someone who can see it or hear it.
-claim before player.play_beat() { tab.visible or (player.sound == :on and shed.volume > 0) }
+claim before player.play_beat() { tab.visible or (sound.switch == :on and shed.volume > 0) }
 claim never uses Stage.advance except [player.play_beat]
 claim never uses shed.add_harvest except [player.play_beat]
 
 // Only the beat gives the speaker a tone.
-claim never uses Speaker.play except [player.sound_beat]
+claim never uses Speaker.play except [sound.play_tones]
+claim never uses sound.play_tones except [player.play_beat]
 
 // After Mute, only Listen or a ▷ brings the sound back, and always at the slider's level.
 claim never uses Speaker.switch_on except [player.toggle_sound, player.toggle_encore]
 claim before Speaker.switch_on(setting) { setting == shed.volume }
-claim before Speaker.set_volume(setting) { player.sound == :on and setting == shed.volume }
+claim before Speaker.set_volume(setting) { sound.switch == :on and setting == shed.volume }
 
 view Page() {
   <main class="light" class.tin-in-reach={tunes.is_tin_in_reach}>

@@ -2,10 +2,12 @@
 import browser
 import icons { Icon }
 import ./advice
+import ./flow
 import ./player
 import ./point
 import ./scene { Scene }
 import ./shed
+import ./sound
 import ./volume
 
 pub view Front() {
@@ -15,10 +17,10 @@ pub view Front() {
       <Title/>
       <div class="plate">
         <Scene/>
-        <button class="nudge low" aria-label="Favor the low arm" on.click={player.nudge(:low)}>
+        <button class="nudge low" aria-label="Favor the low arm" on.click={flow.nudge(:low)}>
           <span><Icon name={icons.arrow_left}/>"Low arm"</span>
         </button>
-        <button class="nudge high" aria-label="Favor the high arm" on.click={player.nudge(:high)}>
+        <button class="nudge high" aria-label="Favor the high arm" on.click={flow.nudge(:high)}>
           <span>"High arm"<Icon name={icons.arrow_right}/></span>
         </button>
       </div>
@@ -43,7 +45,7 @@ view Title() {
 view Controls() {
   <div class="controls">
     <button id="listen" class="primary" on.click={player.toggle_sound()}>
-      if player.sound == :on {
+      if sound.switch == :on {
         <Icon name={icons.volume_x}/>"Mute"
       } else {
         <Icon name={icons.volume_2}/>"Listen"
@@ -62,14 +64,14 @@ view Controls() {
       />
     </div>
     <div class="current">
-      <p aria-hidden="true"><b>"Current "</b>{advice.describe(player.flow)}</p>
+      <p aria-hidden="true"><b>"Current "</b>{advice.describe(flow.current)}</p>
       <Slider
         aria-label="Current"
-        aria-valuetext={advice.describe(player.flow)}
+        aria-valuetext={advice.describe(flow.current)}
         min="-2"
         max="2"
-        setting={player.flow}
-        on.slide={player.set_flow(value)}
+        setting={flow.current}
+        on.slide={flow.set(value)}
       />
     </div>
     <button on.click={player.toggle_pause()}>
@@ -80,7 +82,7 @@ view Controls() {
       }
     </button>
   </div>
-  if player.sound == :unavailable {
+  if sound.switch == :unavailable {
     <p role="alert">"This browser can’t make sound, but the garden will still grow."</p>
   }
 }

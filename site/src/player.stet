@@ -1,25 +1,21 @@
 // The page's state, and the clock that moves it.
 import tab
-import ./bristles { Side }
-import ./current { Current }
+import ./flow
 import ./garden { Garden }
 import ./record { Saved }
 import ./rhythm { beat_length }
 import ./shed
 import ./shelf
+import ./sound
 import ./speaker { Speaker }
 import ./stage { Request, Stage }
 import ./tune { Tune }
 import ./verse { Verse }
 
-pub type Sound = off | on | unavailable
-
 // A beat's tones go to the speaker as it begins, so Pause has to let the picture finish that beat.
 type Pace = going | finishing_beat | stopped
 
 var playing = Stage(shed.calendar.resume() else Garden(luck()))
-pub var sound = Sound.off
-pub var flow: Current = 0
 
 var pace: Pace = if Window.matches_media("(prefers-reduced-motion: reduce)") {
   :stopped
@@ -29,11 +25,9 @@ var pace: Pace = if Window.matches_media("(prefers-reduced-motion: reduce)") {
 
 pub live is_paused = @pace != :going
 
-live is_audible = @sound == :on and shed.volume > 0
-
 live is_moving = match @pace {
   // The garden rests while it's neither seen nor heard.
-  :going => tab.visible or @is_audible
+  :going => tab.visible or sound.is_audible
   :finishing_beat => true
   :stopped => false
 }
@@ -43,9 +37,6 @@ var beats_played = 0
 
 // How much of this beat has gone by, from 0 to 1.
 pub var part = 0.0
-
-// The current as it's drawn, which follows the real one smoothly.
-pub var drift = 0.0
 
 // A steady count of beats, by which the water and the weeds move.
 pub live time = F64(@beats_played) + @part
@@ -92,46 +83,17 @@ task cancel_what_is_thrown_out {
   @playing.sow(none)
 }
 
-pub fn set_flow(chosen: Current) { @flow = chosen }
-
-pub fn nudge(toward: Side) {
-  @flow = Current.of(if toward == :high { @flow + 1 } else { @flow - 1 }) else @flow
-}
-
-task ease_drift {
-  restart on @flow
-
-  for _ in 0..20 {
-    @drift += (F64(@flow) - @drift) * 0.2
-    await sleep(20ms)
-  }
-
-  @drift = F64(@flow)
-}
-
 pub fn toggle_pause() {
   @pace = if @is_paused { :going } else { :finishing_beat }
 }
 
 pub fn toggle_sound() {
-  if @sound == :on { mute() } else { listen() }
+  if sound.switch == :on { sound.mute() } else { listen() }
 }
 
 fn listen() {
-  @sound = if Speaker.switch_on(shed.volume) { :on } else { :unavailable }
+  sound.switch_on()
   @pace = :going
-}
-
-fn mute() {
-  Speaker.switch_off()
-  @sound = :off
-}
-
-// It may have been changed in another tab.
-task follow_volume {
-  restart on shed.volume
-
-  if @sound == :on { Speaker.set_volume(shed.volume) }
 }
 
 pub fn toggle_encore(wanted: Request) {
@@ -163,23 +125,16 @@ task keep_time {
     @beat_began = if now - due > beat_length / 2 { now } else { due }
 
     // Sound that's on may still not be heard, as during a phone call.
-    if tab.visible or (Speaker.keep_awake() and @is_audible) { play_beat() }
+    if tab.visible or (Speaker.keep_awake() and sound.is_audible) { play_beat() }
   }
 }
 
 fn play_beat() {
-  @playing.advance(@flow, luck())
+  @playing.advance(flow.current, luck())
   @beats_played += 1
   @part = 0.0
-  if @sound == :on { sound_beat() }
+  if sound.switch == :on { sound.play_tones(@motion, @heard, flow.current, @beat_began) }
   if @motion == :combing(0) { shed.add_harvest(@to_save) }
-}
-
-fn sound_beat() {
-  late = (Clock.monotonic() - @beat_began).float_seconds()
-  for tone in shed.instrument.tones(@motion, @heard, @flow) {
-    Speaker.play(tone, max(tone.delay * beat_length.float_seconds() - late, 0.0))
-  }
 }
 
 task animate {

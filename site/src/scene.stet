@@ -1,6 +1,7 @@
 // The picture on the front of the packet.
 import ./bristles { Bristle, Side }
 import ./crab
+import ./flow
 import ./meal
 import ./player
 import ./point { ease }
@@ -27,11 +28,11 @@ pub view Scene() {
     role="img"
     aria-label="A pale crab over a seep, with {player.heard.low.colonies.size} notes on its low arm and {player.heard.high.colonies.size} on its high arm"
   >
-    <seabed.TubeWorms time={player.time} drift={player.drift}/>
+    <seabed.TubeWorms time={player.time} drift={flow.drift}/>
     // The crab sits on the seep to eat, which shuts the water off.
     <g opacity={1.0 - ease(@posed.settled, 0.0, 0.15)}>
       for side in Side.all {
-        <Stream side={side} drift={player.drift} time={player.time}/>
+        <Stream side={side} drift={flow.drift} time={player.time}/>
       }
     </g>
     for side in Side.all { <crab.Legs pose={@posed} side={side}/> }
