@@ -4,6 +4,8 @@ import widgets/dialog
 import widgets/toasts
 import widgets/tooltips
 import ./back { Back }
+import ./clock
+import ./encore
 import ./front { Front }
 import ./offer { Offer }
 import ./player
@@ -36,16 +38,16 @@ claim before shelf.keep(_) { shelf.catch_up returned _ }
 claim before shelf.throw_out(_) { shelf.catch_up returned _ }
 
 // The garden grows, and saves a harvest, only for someone who can see it or hear it.
-claim before player.play_beat() { tab.visible or (sound.switch == :on and shed.volume > 0) }
-claim never uses Stage.advance except [player.play_beat]
-claim never uses shed.add_harvest except [player.play_beat]
+claim before clock.play_beat() { tab.visible or (sound.switch == :on and shed.volume > 0) }
+claim never uses Stage.advance except [clock.play_beat]
+claim never uses shed.add_harvest except [clock.play_beat]
 
 // Only the beat gives the speaker a tone.
 claim never uses Speaker.play except [sound.play_tones]
-claim never uses sound.play_tones except [player.play_beat]
+claim never uses sound.play_tones except [clock.play_beat]
 
 // After Mute, only Listen or a ▷ brings the sound back, and always at the slider's level.
-claim never uses Speaker.switch_on except [player.toggle_sound, player.toggle_encore]
+claim never uses Speaker.switch_on except [front.toggle_sound, encore.toggle_encore]
 claim before Speaker.switch_on(setting) { setting == shed.volume }
 claim before Speaker.set_volume(setting) { sound.switch == :on and setting == shed.volume }
 

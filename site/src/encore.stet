@@ -1,6 +1,8 @@
 // The ▷ of a harvest or a tune.
 import icons { Icon }
+import ./clock
 import ./player
+import ./sound
 import ./stage { Request }
 
 pub view EncoreButton(wanted: Request, title: Str) {
@@ -21,11 +23,21 @@ pub view EncoreButton(wanted: Request, title: Str) {
     class.requested={is_requested}
     aria-label={label}
     data-tip={label}
-    on.click={player.toggle_encore(wanted)}
+    on.click={toggle_encore(wanted)}
   >
     <Icon name={if is_requested { icons.square } else { icons.play }}/>
     if is_prominent {
       if is_requested { "Stop" } else { "Hear" }
     }
   </button>
+}
+
+fn toggle_encore(wanted: Request) {
+  if player.requested == wanted {
+    player.end_encore()
+  } else {
+    player.request_encore(wanted)
+    sound.switch_on()
+    clock.resume()
+  }
 }

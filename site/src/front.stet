@@ -2,6 +2,7 @@
 import browser
 import icons { Icon }
 import ./advice
+import ./clock
 import ./flow
 import ./player
 import ./point
@@ -42,9 +43,18 @@ view Title() {
   <p class="seal depth"><span>"Sow at "<b>"1200"</b>" fathoms"</span></p>
 }
 
+fn toggle_sound() {
+  if sound.switch == :on {
+    sound.mute()
+  } else {
+    sound.switch_on()
+    clock.resume()
+  }
+}
+
 view Controls() {
   <div class="controls">
-    <button id="listen" class="primary" on.click={player.toggle_sound()}>
+    <button id="listen" class="primary" on.click={toggle_sound()}>
       if sound.switch == :on {
         <Icon name={icons.volume_x}/>"Mute"
       } else {
@@ -74,8 +84,8 @@ view Controls() {
         on.slide={flow.set(value)}
       />
     </div>
-    <button on.click={player.toggle_pause()}>
-      if player.is_paused {
+    <button on.click={if clock.is_paused { clock.resume() } else { clock.pause() }}>
+      if clock.is_paused {
         <Icon name={icons.play}/>"Resume"
       } else {
         <Icon name={icons.pause}/>"Pause"

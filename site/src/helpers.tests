@@ -5,6 +5,7 @@ import test_tabs { BrowserTab, css, open_tab, wait }
 import ./bristles { Bristle }
 import ./dots
 import ./garden { Garden }
+import ./point { Point }
 import ./record { Saved }
 import ./speaker { Speaker }
 import ./tone { Partial, Tone }
@@ -47,6 +48,14 @@ pub fn tuft(bristle: Bristle) -> Text { ".tuft.{bristle.side.name}[data-place='{
 // The bristles in the picture that have something of this class on them.
 pub fn bristles_with(tab: BrowserTab, class: Str) -> List<Bristle> {
   bristles.all.filter(it => tab.count(css("{tuft(it)} .{class}")) > 0)
+}
+
+// Where a part of the picture has been moved to.
+pub fn position(tab: BrowserTab, selector: Str) -> Point {
+  transform = tab.attribute(css(selector), "transform") else panic("it isn't placed")
+  numbers =
+    transform.cut(')').0.replace("translate(", "").words().list().filter_map(it => it.to_float())
+  point.at(numbers[0], numbers[1])
 }
 
 // Where the crab is drawn, which changes in every frame while it sways.

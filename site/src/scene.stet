@@ -1,5 +1,6 @@
 // The picture on the front of the packet.
 import ./bristles { Bristle, Side }
+import ./clock
 import ./crab
 import ./flow
 import ./meal
@@ -13,9 +14,9 @@ import ./water { Stream }
 const view_box = "-440 0 880 640"
 
 pub view Scene() {
-  live posed = Pose(player.motion, player.part)
+  live posed = Pose(player.motion, clock.part)
   live into_harvest: F64? = if player.motion is :combing(beat) {
-    F64(beat) + player.part
+    F64(beat) + clock.part
   } else {
     none
   }
@@ -28,17 +29,17 @@ pub view Scene() {
     role="img"
     aria-label="A pale crab over a seep, with {player.heard.low.colonies.size} notes on its low arm and {player.heard.high.colonies.size} on its high arm"
   >
-    <seabed.TubeWorms time={player.time} drift={flow.drift}/>
+    <seabed.TubeWorms time={clock.time} drift={flow.drift}/>
     // The crab sits on the seep to eat, which shuts the water off.
     <g opacity={1.0 - ease(@posed.settled, 0.0, 0.15)}>
       for side in Side.all {
-        <Stream side={side} drift={flow.drift} time={player.time}/>
+        <Stream side={side} drift={flow.drift} time={clock.time}/>
       }
     </g>
     for side in Side.all { <crab.Legs pose={@posed} side={side}/> }
     for side in Side.all {
       for place in bristles.places { <Tuft bristle={Bristle { side, place }} pose={@posed}/> }
-      <crab.Arm pose={@posed} side={side} time={player.time}/>
+      <crab.Arm pose={@posed} side={side} time={clock.time}/>
       if @into_harvest is some(beats) { <meal.Comb pose={@posed} side={side} beats={beats}/> }
     }
     <crab.Body pose={@posed} chewing={@into_harvest.map(meal.chewing) else 0.0}/>

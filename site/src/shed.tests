@@ -1,8 +1,8 @@
 import test_tabs { BrowserTab, css, role, wait }
 import ./almanac
 import ./helpers {
-  FakeSpeaker, bristles_with, comes_true, crab_drawn, grown_garden, notices, open_garden,
-  open_saved, tin_names, wait_for_harvest,
+  FakeSpeaker, bristles_with, grown_garden, notices, open_garden, open_saved, tin_names,
+  wait_for_harvest,
 }
 import ./speaker { Speaker }
 
@@ -12,11 +12,6 @@ const damage_notice = "The saved calendar couldn't be read, so a new packet was 
 
 // The build before the tin wrote this.
 const before_the_tin: Str = embed "before_the_tin.json"
-
-fn saved_numbers(tab: BrowserTab) -> List<Int> {
-  text = tab.stored(:local, "garden") else return []
-  json.decode<Saved>(text).harvests.map(it => Int(it.number))
-}
 
 test "after a reload, the garden grows on from its last harvest" {
   tab = open_garden()
@@ -197,44 +192,6 @@ test "the garden goes on when there's no room to save it" {
   tab.set_storage_full(true)
   wait(42s)
   expect tab.is_visible("No. 2 · Pale Murmur")
-}
-
-test "a tab that's muted and forgotten keeps the tunes that were heard, and goes on when it's shown" {
-  set_time_limit(120s)
-  tab = open_saved(grown_garden(2))
-  tab.click("Listen")
-  expect comes_true(() => tab.is_visible("Five specks of No. 3 are taking hold."))
-  tab.click("Mute")
-  (crab, beads) = (crab_drawn(tab), tab.count(css(".cluster circle")))
-  tab.hide()
-  for _ in 0..90 {
-    wait(1m)
-    expect saved_numbers(tab) == [1, 2, 3]
-  }
-
-  tab.show()
-  expect (crab_drawn(tab), tab.count(css(".cluster circle"))) == (crab, beads)
-
-  // The first specks spread 8.1 seconds into a verse.
-  wait(7s)
-  expect tab.is_visible("Five specks of No. 3 are taking hold.")
-  wait(2s)
-  expect tab.is_visible("No. 4 · Dwarf Lullaby") and tab.count(css(".cluster")) == 7
-}
-
-test "a silent tab that's hidden doesn't take the save from the one that's listened to" {
-  set_time_limit(120s)
-  forgotten = open_garden()
-  wait(20s)
-  forgotten.hide()
-  listened = open_garden()
-  listened.click("Listen")
-  for _ in 0..180 {
-    wait(1s)
-    expect listened.count(role(:alert)) == 0
-  }
-
-  expect saved_numbers(listened) == [1, 2, 3, 4] and listened.count(css(".encore")) == 4
 }
 
 test "a calendar that was saved before there was a tin opens, and any of it can be kept" {

@@ -1,6 +1,7 @@
 // The bristles as they're drawn: feathery tufts, with bacteria clustered at their tips.
 import ./arm { Ripeness }
 import ./bristles { Bristle }
+import ./clock
 import ./player
 import ./point { Point, at, ease }
 import ./pose { Pose, tip_height }
@@ -11,7 +12,7 @@ const ringing_beats = 3.0
 
 pub view Tuft(bristle: Bristle, pose: Pose) {
   live barbs = feather(tip_height(bristle))
-  live since = rhythm.since_played(bristle, player.motion, player.part)
+  live since = rhythm.since_played(bristle, player.motion, clock.part)
   live is_combed = player.motion is :combing(_) and @since is not none
   live sounded = player.heard.ripeness(bristle)
 
@@ -59,7 +60,7 @@ fn left_to_drift(bristle: Bristle, posed: Pose) -> Point {
   }
 
   seed = Bristle { ..bristle, place: newest.source }
-  (posed.tip(seed) - posed.tip(bristle)) * (1.0 - ease(F64(into_turn) + player.part, 0.0, 2.0))
+  (posed.tip(seed) - posed.tip(bristle)) * (1.0 - ease(F64(into_turn) + clock.part, 0.0, 2.0))
 }
 
 // Barbs on both sides of a shaft, which sweep toward its tip and shorten as they near it.

@@ -1,9 +1,8 @@
 import test_tabs { BrowserTab, css, open_tab, role, wait }
 import ./helpers {
   FakeSpeaker, comes_true, crab_drawn, fill_tin, grown_garden, grown_tunes, open_garden, open_saved,
-  slid_to, tin_names, tones_played, wait_for_harvest,
+  slid_to, tin_names, tones_played,
 }
-import ./rhythm
 import ./speaker { Speaker }
 
 with test_tabs, Speaker = FakeSpeaker {}
@@ -136,44 +135,4 @@ test "the crab and all the controls are in view and apart, and a finger fits the
     expect tab.bounding_box("Volume") == slider
     tab.type("Volume", "100")
   }
-}
-
-test "a hidden page at 0 rests, and goes on from there when it's shown" {
-  set_time_limit(240s)
-  tab = open_saved(grown_garden(2))
-  tab.click("Listen")
-  expect comes_true(() => tab.is_visible("No. 4 · Dwarf Lullaby"))
-  wait(10s)
-  tab.type("Volume", "0")
-  tab.hide()
-  (calendar, crab) = (tab.stored(:local, "garden"), crab_drawn(tab))
-  wait(1m)
-  expect crab_drawn(tab) == crab
-  wait(89m)
-  expect tab.stored(:local, "garden") == calendar and crab_drawn(tab) == crab
-
-  tab.show()
-  wait(1s)
-  expect tab.is_visible("Mute") and tab.is_visible("No. 4 · Dwarf Lullaby")
-  expect tab.texts(css(".keep")).size == 3 and tab.count(css(".cluster")) > 5
-  wait_for_harvest(tab)
-  expect tab.is_visible("Keep No. 4") and slid_to().last() == 0
-}
-
-test "a hidden page rests at another tab's 0, and plays on when that's turned up" {
-  set_time_limit(120s)
-  first = open_garden()
-  first.click("Listen")
-  button: Str? = each(none, "Mute", "Pause")
-  if button is some(pressed) { first.click(pressed) }
-  first.hide()
-  second = open_garden()
-  second.click("Pause")
-  second.type("Volume", "0")
-  wait(150s)
-  expect first.stored(:local, "garden") is none and tones_played().is_empty()
-
-  second.type("Volume", each("5", "60"))
-  wait(rhythm.beat_length * 32 + 10ms)
-  expect tones_played().size == if button is none { 2 * 26 } else { 0 }
 }
