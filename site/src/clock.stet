@@ -44,10 +44,9 @@ task keep_time {
   run while @is_running
 
   @beat_began = Clock.monotonic() - length_of(@part)
-  loop {
+  while @is_running {
     due = @beat_began + beat_length
-    left = max(due - Clock.monotonic(), 0s)
-    if tab.visible { await sleep(left) } else { await speaker.sleep_unseen(left) }
+    await sleep_until(due)
     if @is_paused {
       @part = 1.0
       @pace = :stopped
@@ -62,6 +61,15 @@ task keep_time {
     is_interrupted = not tab.visible and not Speaker.keep_awake()
     if @is_seen_or_heard and not is_interrupted { play_beat() }
   }
+}
+
+// A browser slows a hidden page's timers, to as little as one a minute, until it has made some
+// noise. A page that's turned up may have silent beats to play first, so a hidden one sleeps by the
+// sound's clock, which isn't slowed.
+fn sleep_until(due: MonotonicTime) {
+  left = max(due - Clock.monotonic(), 0s)
+  has_slept = not tab.visible and await Speaker.sleep(left) == :slept
+  if not has_slept { await sleep(left) }
 }
 
 // A Duration can be scaled only by whole numbers, so a part of a beat is counted in thousandths.

@@ -21,6 +21,7 @@ pub FakeSpeaker is Speaker {
   fn set_volume(self, _setting: Volume) {}
   fn keep_awake(self) -> Bool { @works }
   fn play(self, _tone: Tone, _seconds_from_now: F64) {}
+  fn sleep(self, _time: Duration) -> Speaker.sleep { :not_running }
 }
 
 pub fn tones_played() -> List<Tone> { Speaker.play.calls.map(call => call.args.tone) }

@@ -15,6 +15,9 @@ pub port Speaker {
   // Answers false while the device has taken the sound away, and asks to have it back.
   keep_awake() -> Bool
   play(tone: Tone, seconds_from_now: F64)
+
+  // Sleeps by the sound's own clock, or answers at once if that isn't running.
+  sleep(time: Duration) within forever -> slept | not_running
 }
 
 pub data WebAudio {}
@@ -25,6 +28,7 @@ pub WebAudio is Speaker {
   fn set_volume(self, setting: Volume) { fade_to(gain(setting)) }
   fn keep_awake(self) -> Bool { stay_running() }
   fn play(self, tone: Tone, seconds_from_now: F64) { schedule(tone, seconds_from_now) }
+  fn sleep(self, time: Duration) -> Speaker.sleep { await play_silence(time) }
 }
 
 // Tones go in at `input`, and everything leaves through `output`. That comes after the echo and the
@@ -56,18 +60,17 @@ action wake() {
   }
 }
 
-// A browser slows a hidden page's timers, to as little as one a minute, until it has made some
-// noise. A page that's turned up may have silent beats to play first, so this also waits by the
-// sound's own clock, which isn't slowed.
-pub fn sleep_unseen(time: Duration) {
+// The timer ends the wait if the device stops the sound's clock meanwhile.
+fn play_silence(time: Duration) -> Speaker.sleep {
   if @mixer is some(mixer) and mixer.context.state == :running {
     silence = ConstantSourceNode(mixer.context, offset: 0)
     silence.connect(mixer.output)
     silence.start()
     silence.stop(mixer.context.current_time + time.float_seconds())
     await race(() => await sleep(time), () => { _ = await silence.next_ended() })
+    :slept
   } else {
-    await sleep(time)
+    :not_running
   }
 }
 
