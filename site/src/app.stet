@@ -4,43 +4,47 @@ import widgets/dialog
 import widgets/toasts
 import widgets/tooltips
 import ./back { Back }
+import ./calendar_storage
 import ./clock
 import ./encore
 import ./front { Front }
 import ./offer { Offer }
 import ./player
-import ./shed
-import ./shelf
+import ./settings_storage
 import ./sound
 import ./speaker { Speaker, WebAudio }
 import ./stage { Stage }
-import ./tunes
+import ./tin_storage
+import ./tin_view
 
 with Speaker = WebAudio {}
 
 claim before player.sow_afresh() { dialog.confirm returned true }
-claim before shed.replace_harvests(_) { dialog.confirm returned true }
-claim before shelf.throw_out(_) { dialog.confirm returned true }
+claim before calendar_storage.replace_harvests(_) { dialog.confirm returned true }
+claim before tin_storage.throw_out(_) { dialog.confirm returned true }
 
 // Nothing else saves.
 claim never uses Storage.set except [
-  shed.add_harvest,
-  shed.replace_harvests,
-  shed.choose_tuning,
-  shed.choose_voice,
-  shed.choose_volume,
-  shelf.keep,
-  shelf.throw_out,
+  calendar_storage.add_harvest,
+  calendar_storage.replace_harvests,
+  settings_storage.choose_tuning,
+  settings_storage.choose_voice,
+  settings_storage.choose_volume,
+  tin_storage.keep,
+  tin_storage.throw_out,
 ]
 
 // After a crash, the tin may lack a tune at first, and saving it then would lose that for good.
-claim before shelf.keep(_) { shelf.catch_up returned _ }
-claim before shelf.throw_out(_) { shelf.catch_up returned _ }
+claim before tin_storage.keep(_) { tin_storage.catch_up returned _ }
+claim before tin_storage.throw_out(_) { tin_storage.catch_up returned _ }
 
 // The garden grows, and saves a harvest, only for someone who can see it or hear it.
-claim before clock.play_beat() { tab.visible or (sound.switch == :on and shed.volume > 0) }
+claim before clock.play_beat() {
+  tab.visible or (sound.switch == :on and settings_storage.volume > 0)
+}
+
 claim never uses Stage.advance except [clock.play_beat]
-claim never uses shed.add_harvest except [clock.play_beat]
+claim never uses calendar_storage.add_harvest except [clock.play_beat]
 
 // Only the beat gives the speaker a tone.
 claim never uses Speaker.play except [sound.play_tones]
@@ -48,11 +52,14 @@ claim never uses sound.play_tones except [clock.play_beat]
 
 // After Mute, only Listen or a ▷ brings the sound back, and always at the slider's level.
 claim never uses Speaker.switch_on except [front.toggle_sound, encore.toggle_encore]
-claim before Speaker.switch_on(setting) { setting == shed.volume }
-claim before Speaker.set_volume(setting) { sound.switch == :on and setting == shed.volume }
+claim before Speaker.switch_on(setting) { setting == settings_storage.volume }
+
+claim before Speaker.set_volume(setting) {
+  sound.switch == :on and setting == settings_storage.volume
+}
 
 view Page() {
-  <main class="light" class.tin-in-reach={tunes.is_tin_in_reach}>
+  <main class="light" class.tin-in-reach={tin_view.is_tin_in_reach}>
     <Offer/>
     <Front/>
     <Back/>

@@ -1,11 +1,12 @@
 // The back of the packet: the calendar, the seed tin, and the growing advice.
 import widgets/dialog
-import ./calendar { Calendar }
+import ./calendar_storage
+import ./calendar_view { Calendar }
 import ./player
-import ./shed
-import ./shelf
+import ./settings_storage
+import ./tin_storage
+import ./tin_view { SeedTin }
 import ./tone { Voice }
-import ./tunes { SeedTin }
 import ./tuning { Tuning }
 
 action ask_to_sow_afresh() {
@@ -54,7 +55,7 @@ pub view Back() {
 
 view DamageNotice() {
   // This is read once, as the page opens, since the first harvest replaces the damaged save.
-  var is_showing = shed.is_damaged
+  var is_showing = calendar_storage.is_damaged
 
   if @is_showing {
     <div class="notice">
@@ -69,7 +70,7 @@ view TinDamageNotice() {
 
   // The notice stays after a Keep has replaced the damaged tin.
   task notice_damage {
-    run while shelf.is_damaged
+    run while tin_storage.is_damaged
 
     @is_showing = true
   }
@@ -94,13 +95,19 @@ view Supplanted() {
 view InstrumentChoices() {
   <label>
     "Tuning"
-    <select value={shed.instrument.tuning} on.change={shed.choose_tuning(value)}>
+    <select
+      value={settings_storage.instrument.tuning}
+      on.change={settings_storage.choose_tuning(value)}
+    >
       for choice in Tuning.all { <option value={choice.name}>{choice.label}</option> }
     </select>
   </label>
   <label>
     "Voice"
-    <select value={shed.instrument.voice} on.change={shed.choose_voice(value)}>
+    <select
+      value={settings_storage.instrument.voice}
+      on.change={settings_storage.choose_voice(value)}
+    >
       for choice in Voice.all { <option value={choice.name}>{choice.label}</option> }
     </select>
   </label>

@@ -1,6 +1,6 @@
 // Bristles as a row of dots, which the calendar and the tin lay out alike.
 import ./bristles { Place, Side }
-import ./tune { Tune }
+import ./tune_rules { Tune }
 
 // A percentage of the row's width. As in the picture, the elbows are in the middle.
 pub fn across(side: Side, place: Place) -> F64 {

@@ -7,7 +7,7 @@ import ./flow
 import ./player
 import ./point
 import ./scene { Scene }
-import ./shed
+import ./settings_storage
 import ./sound
 import ./volume
 
@@ -62,15 +62,15 @@ view Controls() {
       }
     </button>
     <div class="volume">
-      <p aria-hidden="true"><b>"Volume "</b>{volume.describe(shed.volume)}</p>
+      <p aria-hidden="true"><b>"Volume "</b>{volume.describe(settings_storage.volume)}</p>
       <Slider
         aria-label="Volume"
-        aria-valuetext={volume.describe(shed.volume)}
+        aria-valuetext={volume.describe(settings_storage.volume)}
         min="0"
         max="100"
         step="5"
-        setting={shed.volume}
-        on.slide={shed.choose_volume(value)}
+        setting={settings_storage.volume}
+        on.slide={settings_storage.choose_volume(value)}
       />
     </div>
     <div class="current">

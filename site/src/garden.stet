@@ -3,7 +3,7 @@ import ./arm { Arm }
 import ./bristles { Bristle, Place, Side }
 import ./current { Current, least_ration, ration }
 import ./rhythm { Motion, stroke, sway }
-import ./tune { Tune }
+import ./tune_rules { Tune }
 import ./verse { Verse }
 
 // The seeds are heard alone for a sway. Then specks spread at each of the crab's next four turns.

@@ -3,13 +3,13 @@ import json
 import random
 import test_tabs { BrowserTab, css, open_tab, wait }
 import ./bristles { Bristle }
+import ./calendar_rules { Saved }
 import ./dots
 import ./garden { Garden }
 import ./point { Point }
-import ./record { Saved }
 import ./speaker { Speaker }
 import ./tone { Partial, Tone }
-import ./tune { Tune }
+import ./tune_rules { Tune }
 import ./verse { Verse }
 import ./volume { Volume }
 

@@ -3,7 +3,7 @@
 // The name comes last, and none of its words begins another, so a link that's cut short isn't read.
 import ./almanac { Name }
 import ./bristles { Place }
-import ./tune { Tune }
+import ./tune_rules { Tune }
 
 const prefix = "tune="
 

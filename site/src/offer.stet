@@ -3,7 +3,7 @@ import router
 import ./dots { TuneDots }
 import ./encore { EncoreButton }
 import ./link
-import ./tunes { KeepButton }
+import ./tin_view { KeepButton }
 
 pub view Offer() {
   live fragment = router.fragment()

@@ -1,10 +1,10 @@
 import json
 import test_tabs { BrowserTab, css, open_blank_tab, open_tab, role, wait }
+import ./calendar_rules { Saved }
 import ./helpers {
   FakeSpeaker, bristles_rung, bristles_with, fill_tin, grown_garden, grown_tunes, marked_at,
   notes_of, open_saved, tin_dots, tin_names,
 }
-import ./record { Saved }
 import ./rhythm { beat_length }
 import ./speaker { Speaker }
 

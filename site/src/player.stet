@@ -1,14 +1,14 @@
 // The garden that this tab is growing, and what can be done to it. clock.stet moves it on.
+import ./calendar_rules { Saved }
+import ./calendar_storage
 import ./current { Current }
 import ./garden { Garden }
-import ./record { Saved }
-import ./shed
-import ./shelf
 import ./stage { Request, Stage }
-import ./tune { Tune }
+import ./tin_storage
+import ./tune_rules { Tune }
 import ./verse { Verse }
 
-var playing = Stage(shed.calendar.resume() else Garden(luck()))
+var playing = Stage(calendar_storage.calendar.resume() else Garden(luck()))
 
 pub live motion = @playing.motion()
 pub live verse = @playing.garden.verse
@@ -26,7 +26,7 @@ pub live heard_number: Int? = if @encore is none | some(:harvest(_)) { @heard.nu
 live to_save = Saved.of(@playing.garden)
 
 // Whether another tab has saved a different calendar, so that this garden's harvests aren't kept.
-pub live is_supplanted = shed.calendar != @to_save
+pub live is_supplanted = calendar_storage.calendar != @to_save
 
 pub fn find_verse(number: Int) -> Verse? {
   if number == @verse.number { @verse } else { @harvests.first_where(it => it.number == number) }
@@ -37,7 +37,7 @@ fn luck() -> Size { Random.below(1_000_000_000) }
 pub fn advance(current: Current) { @playing.advance(current, luck()) }
 
 pub fn save_any_new_harvest() {
-  if @motion == :combing(0) { shed.add_harvest(@to_save) }
+  if @motion == :combing(0) { calendar_storage.add_harvest(@to_save) }
 }
 
 pub fn request_encore(wanted: Request) { @playing.request(wanted) }
@@ -46,10 +46,10 @@ pub fn end_encore() { @playing.end_encore() }
 
 pub fn sow_afresh() {
   @playing = Stage(Garden(luck()))
-  shed.replace_harvests(Saved {})
+  calendar_storage.replace_harvests(Saved {})
 }
 
-pub fn keep_this_garden() { shed.replace_harvests(@to_save) }
+pub fn keep_this_garden() { calendar_storage.replace_harvests(@to_save) }
 
 pub fn toggle_sowing(wanted: Tune) {
   @playing.sow(if @waiting == wanted { none } else { copy wanted })
@@ -57,7 +57,7 @@ pub fn toggle_sowing(wanted: Tune) {
 
 // It may have been thrown out in another tab.
 task cancel_what_is_thrown_out {
-  run while @waiting is some(next) and not shelf.contents.tunes.has(next)
+  run while @waiting is some(next) and not tin_storage.contents.tunes.has(next)
 
   @playing.sow(none)
 }

@@ -3,11 +3,11 @@ import json
 import random
 import test_tabs { BrowserTab, css, role, wait }
 import ./bristles { Bristle }
+import ./calendar_rules { Saved }
 import ./helpers {
   FakeSpeaker, bristles_with, comes_true, crab_drawn, grown_garden, open_garden, open_saved,
   slid_to, tones_played, wait_for_harvest,
 }
-import ./record { Saved }
 import ./rhythm { beat_length }
 import ./speaker { Speaker }
 

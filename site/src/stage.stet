@@ -8,7 +8,7 @@ import ./bristles { Bristle }
 import ./current { Current }
 import ./garden { Garden }
 import ./rhythm { Motion, sway }
-import ./tune { Tune }
+import ./tune_rules { Tune }
 import ./verse { Verse }
 
 type BeatsLeft = Int where 0 <= it < 2 * sway

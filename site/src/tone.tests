@@ -2,7 +2,7 @@ import random
 import ./garden { Garden }
 import ./helpers
 import ./pose { Pose }
-import ./tune { Tune }
+import ./tune_rules { Tune }
 
 const elbow = Bristle { side: :high, place: 0 }
 const a_sway = List.filled_by(rhythm.sway, beat => Motion.swaying(beat))

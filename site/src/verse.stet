@@ -4,7 +4,7 @@ import ./almanac { Name, VerseNumber }
 import ./arm { Arm, Ripeness }
 import ./bristles { Bristle, Side, are_neighbors }
 import ./current { Current, share }
-import ./tune { Tune }
+import ./tune_rules { Tune }
 
 pub const fewest_notes = 5
 pub const most_notes = 10

@@ -1,8 +1,8 @@
-// How a harvest changes the saved record, which every tab shares.
+// What the saved calendar records, and how a harvest changes it. Every tab shares it.
 import json { Json }
 import ./current { Current }
 import ./garden { Garden, harvests_kept }
-import ./tune { Tune }
+import ./tune_rules { Tune }
 import ./verse { Verse }
 
 // `sown` is the tune that's growing after the last harvest, if that came from the tin.

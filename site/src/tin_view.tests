@@ -1,10 +1,10 @@
 import json
 import test_tabs { BrowserTab, css, role, wait }
+import ./bristles { Bristle }
 import ./helpers {
   FakeSpeaker, bristles_rung, bristles_with, comes_true, fill_tin, grown_garden, grown_tunes,
   is_harvesting, marks, notes_of, open_garden, open_saved, throw_away, tin_names, wait_for_harvest,
 }
-import ./bristles { Bristle }
 import ./rhythm { beat_length }
 import ./speaker { Speaker }
 

@@ -7,8 +7,8 @@ import ./bristles { Place, Side }
 import ./dots { across, down }
 import ./encore { EncoreButton }
 import ./player
-import ./tune { Tune }
-import ./tunes { KeepButton }
+import ./tin_view { KeepButton }
+import ./tune_rules { Tune }
 import ./verse { Verse }
 
 pub view Calendar() {

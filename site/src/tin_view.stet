@@ -6,16 +6,16 @@ import ./dots { TuneDots }
 import ./encore { EncoreButton }
 import ./link
 import ./player
-import ./shelf
-import ./tin
-import ./tune { Tune }
+import ./tin_rules
+import ./tin_storage
+import ./tune_rules { Tune }
 
 // Whether the tin has been scrolled up to the middle of the window. Then style.css holds it still.
 pub var is_tin_in_reach = false
 
 fn watch_reach(tin_drawn: HTMLElement) {
   // An empty tin has nothing to reach for, and a test needs Chromium once anything is measured.
-  await until not shelf.contents.tunes.is_empty()
+  await until not tin_storage.contents.tunes.is_empty()
   IntersectionObserver(
     entries => for entry in entries { @is_tin_in_reach = entry.is_intersecting },
     root_margin: "100% 0px -50%",
@@ -23,12 +23,12 @@ fn watch_reach(tin_drawn: HTMLElement) {
 }
 
 pub view SeedTin() {
-  live tunes = shelf.contents.tunes
+  live tunes = tin_storage.contents.tunes
 
   <section class="tin" aria-label="Seed tin" tabindex="-1" on.mount={await watch_reach(element)}>
     <header>
       <h2>"Seed Tin"</h2>
-      <b>"{@tunes.size} of {tin.capacity}"</b>
+      <b>"{@tunes.size} of {tin_rules.capacity}"</b>
     </header>
     <p class="hint" class.waiting={player.waiting is not none} role="status">
       if player.waiting is some(next) {
@@ -125,16 +125,16 @@ action ask_to_throw_out(unwanted: Tune) {
   )
   if not is_sure { return }
 
-  await shelf.catch_up()
-  row = shelf.contents.tunes.find(unwanted)
-  shelf.throw_out(unwanted) catch _ {
+  await tin_storage.catch_up()
+  row = tin_storage.contents.tunes.find(unwanted)
+  tin_storage.throw_out(unwanted) catch _ {
     toasts.show("The tin couldn't be saved, so that tune is still in it.", kind: :warning)
     return
   }
 
   // The focus goes to the row that takes its place, or to the tin itself if none is left.
   await next_draw()
-  left = shelf.contents.tunes.size
+  left = tin_storage.contents.tunes.size
   if row is some(emptied) and left > 0 {
     Window.focus_match(".tin .throw-out", min(emptied, left - 1))
   }
@@ -142,7 +142,7 @@ action ask_to_throw_out(unwanted: Tune) {
 
 // Once the tune is kept, this isn't disabled outright, since that would take its focus away.
 pub view KeepButton(wanted: Tune, title: Str) {
-  live is_kept = shelf.is_kept(wanted)
+  live is_kept = tin_storage.is_kept(wanted)
 
   <button
     class="action keep"
@@ -157,11 +157,11 @@ pub view KeepButton(wanted: Tune, title: Str) {
 action keep(wanted: Tune) {
   queue if running
 
-  await shelf.catch_up()
-  shelf.keep(wanted) catch e {
+  await tin_storage.catch_up()
+  tin_storage.keep(wanted) catch e {
     reason = match e {
-      tin.Full(_) => "The tin is full. Throw a tune out to make room."
-      shelf.NotSaved(_) => "The tin couldn't be saved, so that tune wasn't kept."
+      tin_rules.Full(_) => "The tin is full. Throw a tune out to make room."
+      tin_storage.NotSaved(_) => "The tin couldn't be saved, so that tune wasn't kept."
     }
 
     toasts.show(reason, kind: :warning)

@@ -1,6 +1,6 @@
 // The seed tin's rules.
 import json { Json }
-import ./tune { Tune }
+import ./tune_rules { Tune }
 
 pub const capacity = 24
 

@@ -1,9 +1,9 @@
-// Where the seed tin is kept in the browser. Every tab shares it, whichever garden that grows.
+// Where the seed tin is saved in the browser. Every tab shares it, whichever garden that grows.
 import json
 import page
 import storage
-import ./tin { Tin }
-import ./tune { Tune }
+import ./tin_rules { Tin }
+import ./tune_rules { Tune }
 
 // This area outlasts a crash, which can take the last minute's saves from the usual one.
 const area = page.StorageArea.unsent
