@@ -21,7 +21,7 @@ with Speaker = WebAudio {}
 
 claim before player.sow_afresh() { dialog.confirm returned true }
 claim before calendar_storage.replace_harvests(_) { dialog.confirm returned true }
-claim before tin_storage.throw_out(_) { dialog.confirm returned true }
+claim before tin_storage.save_without(_) { dialog.confirm returned true }
 
 // Nothing else saves.
 claim never uses Storage.set except [
@@ -30,13 +30,13 @@ claim never uses Storage.set except [
   settings_storage.choose_tuning,
   settings_storage.choose_voice,
   settings_storage.choose_volume,
-  tin_storage.keep,
-  tin_storage.throw_out,
+  tin_storage.save_with,
+  tin_storage.save_without,
 ]
 
-// After a crash, the tin may lack a tune at first, and saving it then would lose that for good.
-claim before tin_storage.keep(_) { tin_storage.catch_up returned _ }
-claim before tin_storage.throw_out(_) { tin_storage.catch_up returned _ }
+// The tin isn't saved until whatever a crash took from it is back.
+claim before tin_storage.save_with(_) { tin_storage.catch_up returned _ }
+claim before tin_storage.save_without(_) { tin_storage.catch_up returned _ }
 
 // The garden grows, and saves a harvest, only for someone who can see it or hear it.
 claim before clock.play_beat() {

@@ -31,8 +31,9 @@ pub fn is_kept(wanted: Tune) -> Bool {
   @contents.has(wanted) and @on_disk is some(safe) and safe.has(wanted)
 }
 
-// Waits for what a crash took. A tab that was frozen may also have missed another's change.
-pub fn catch_up() {
+// After a crash, the tin may lack a tune at first, and saving it then would lose that for good. So
+// each change waits for this. A tab that was frozen may also have missed another's change.
+fn catch_up() {
   await until @on_disk is not none
   @saved.read_again()
 }
@@ -40,12 +41,25 @@ pub fn catch_up() {
 pub data NotSaved {}
 
 pub fn keep(wanted: Tune) {
+  await catch_up()
+  save_with(wanted)
+}
+
+// Gives the place in the tin that it had, if it was still there.
+pub fn throw_out(unwanted: Tune) -> Int? {
+  await catch_up()
+  place = @contents.tunes.find(unwanted)
+  save_without(unwanted)
+  place
+}
+
+fn save_with(wanted: Tune) {
   claim before Storage.set_if_unchanged(_, _, was, now) { loses_no_other(was, now, none) }
 
   change(it => it.keep(wanted))
 }
 
-pub fn throw_out(unwanted: Tune) {
+fn save_without(unwanted: Tune) {
   claim before Storage.set_if_unchanged(_, _, was, now) { loses_no_other(was, now, unwanted) }
 
   change(it => it.throw_out(unwanted))

@@ -125,9 +125,7 @@ action ask_to_throw_out(unwanted: Tune) {
   )
   if not is_sure { return }
 
-  await tin_storage.catch_up()
-  row = tin_storage.contents.tunes.find(unwanted)
-  tin_storage.throw_out(unwanted) catch _ {
+  row = await tin_storage.throw_out(unwanted) catch _ {
     toasts.show("The tin couldn't be saved, so that tune is still in it.", kind: :warning)
     return
   }
@@ -157,8 +155,7 @@ pub view KeepButton(wanted: Tune, title: Str) {
 action keep(wanted: Tune) {
   queue if running
 
-  await tin_storage.catch_up()
-  tin_storage.keep(wanted) catch e {
+  await tin_storage.keep(wanted) catch e {
     reason = match e {
       tin_rules.Full(_) => "The tin is full. Throw a tune out to make room."
       tin_storage.NotSaved(_) => "The tin couldn't be saved, so that tune wasn't kept."
