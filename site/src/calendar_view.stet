@@ -6,8 +6,8 @@ import ./almanac { VerseNumber }
 import ./bristles { Place, Side }
 import ./dots { across, down }
 import ./encore { EncoreButton }
+import ./keep_button { KeepButton }
 import ./player
-import ./tin_view { KeepButton }
 import ./tune_rules { Tune }
 import ./verse { Verse }
 

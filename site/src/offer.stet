@@ -2,8 +2,8 @@
 import router
 import ./dots { TuneDots }
 import ./encore { EncoreButton }
+import ./keep_button { KeepButton }
 import ./link
-import ./tin_view { KeepButton }
 
 pub view Offer() {
   live fragment = router.fragment()

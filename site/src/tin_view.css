@@ -16,20 +16,6 @@ li + li { border-top: 1px solid #c3af8599 }
 .title small { font-size: 0.72rem; font-style: italic }
 .waiting { color: var(--red); font-weight: 700 }
 
-.keep { width: 2.9rem; padding: 0 }
-.keep[aria-disabled="true"] { background: var(--sea); color: var(--paper); opacity: 1 }
-
-.sharing { display: flex; grid-column: 1 / -1; align-items: center; gap: 0.3rem; padding: 0.2rem 0 }
-
-.sharing input {
-  flex: 1;
-  min-width: 0;
-  height: 1.7rem;
-  min-height: 0;
-  background: var(--shell);
-  font-size: 0.8rem;
-}
-
 @container (width < 480px) {
   li { grid-template-columns: 1fr; padding: 0.4rem }
   .title { display: flex; justify-content: space-between; font-size: 0.95rem }

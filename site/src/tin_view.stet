@@ -1,11 +1,11 @@
-// The seed tin as it's drawn, and the button that puts a tune in it.
+// The seed tin as it's drawn, with a row for each tune.
 import browser
 import widgets/dialog
 import widgets/toasts
 import ./dots { TuneDots }
 import ./encore { EncoreButton }
-import ./link
 import ./player
+import ./share_field { ShareField }
 import ./tin_rules
 import ./tin_storage
 import ./tune_rules { Tune }
@@ -85,32 +85,8 @@ view KeptTune(kept: Tune) {
         "Throw out"
       </button>
     </span>
-    if @is_sharing { <Link shared={kept}/> }
+    if @is_sharing { <ShareField shared={kept}/> }
   </li>
-}
-
-view Link(shared: Tune) {
-  var origin = window.origin
-  live address = "{@origin}/#{link.encode(shared)}"
-  live id: HtmlName = "link-{link.encode(shared)}"
-
-  task bring_into_view { Window.scroll_into_view(@id) }
-
-  <p class="sharing" id={@id}>
-    <input readonly aria-label="Link to {shared.name.text()}" value={@address}/>
-    <button class="action" on.click={await copy_link(@address)}>"Copy"</button>
-  </p>
-}
-
-fn copy_link(address: Str) {
-  if await Clipboard.write(address) {
-    toasts.show("The link is copied.")
-  } else {
-    toasts.show(
-      "This browser wouldn't copy the link, so select it and copy it by hand.",
-      kind: :warning,
-    )
-  }
 }
 
 action ask_to_throw_out(unwanted: Tune) {
@@ -135,32 +111,5 @@ action ask_to_throw_out(unwanted: Tune) {
   left = tin_storage.contents.tunes.size
   if row is some(emptied) and left > 0 {
     Window.focus_match(".tin .throw-out", min(emptied, left - 1))
-  }
-}
-
-// Once the tune is kept, this isn't disabled outright, since that would take its focus away.
-pub view KeepButton(wanted: Tune, title: Str) {
-  live is_kept = tin_storage.is_kept(wanted)
-
-  <button
-    class="action keep"
-    aria-label={if @is_kept { "Kept {title}" } else { "Keep {title}" }}
-    aria-disabled={@is_kept}
-    on.click={keep(wanted)}
-  >
-    if @is_kept { "Kept" } else { "Keep" }
-  </button>
-}
-
-action keep(wanted: Tune) {
-  queue if running
-
-  await tin_storage.keep(wanted) catch e {
-    reason = match e {
-      tin_rules.Full(_) => "The tin is full. Throw a tune out to make room."
-      tin_storage.NotSaved(_) => "The tin couldn't be saved, so that tune wasn't kept."
-    }
-
-    toasts.show(reason, kind: :warning)
   }
 }
