@@ -81,10 +81,6 @@ main {
   border: 4px double var(--sea);
 }
 
-/* When a scrolled page changes, the browser holds still the first thing that's in view. Once the tin
-   is in reach, all that comes before it is passed over, so the calendar grows and shrinks upward. */
-.tin-in-reach :is(.slip, .front, .flap, .frame > :not(.tin, dl, footer)) { overflow-anchor: none }
-
 .back header { display: flex; align-items: center; gap: 0.5rem; margin-bottom: 0.35rem }
 
 .back h2 {

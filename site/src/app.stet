@@ -15,7 +15,6 @@ import ./sound
 import ./speaker { Speaker, WebAudio }
 import ./stage { Stage }
 import ./tin_storage
-import ./tin_view
 
 with Speaker = WebAudio {}
 
@@ -59,7 +58,7 @@ claim before Speaker.set_volume(setting) {
 }
 
 view Page() {
-  <main class="light" class.tin-in-reach={tin_view.is_tin_in_reach}>
+  <main class="light">
     <Offer/>
     <Front/>
     <Back/>

@@ -17,6 +17,9 @@
 ol {
   --row-height: 2.1rem;
 
+  /* Each year after the first has a thirteenth row, for the February before it. */
+  --later-year-height: calc(13 * var(--row-height) + 2px);
+
   display: grid;
   flex: 1;
   grid-auto-rows: minmax(var(--row-height), 1fr);
@@ -82,12 +85,6 @@ circle { stroke: var(--crop-ink); stroke-width: 1.2; transform-box: fill-box; tr
 }
 
 .legend svg { display: inline; height: 0.75rem; margin-right: 0.25rem; vertical-align: -0.1rem }
-
-/* A tall window may have the tin in reach, and no scrolling to hold it still by. So the first year
-   is as high as the others, which have a thirteenth row. */
-@media (width >= 64rem) and ((aspect-ratio < 6 / 5) or (height >= 110rem)) {
-  ol { min-height: calc(13 * var(--row-height) + 2px) }
-}
 
 /* This makes room for the larger buttons that style.css gives a finger. */
 @media (width < 64rem), (pointer: coarse) {

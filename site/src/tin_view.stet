@@ -1,31 +1,19 @@
 // The seed tin as it's drawn, with a row for each tune.
-import browser
 import widgets/dialog
 import widgets/toasts
 import ./dots { TuneDots }
 import ./encore { EncoreButton }
 import ./player
 import ./share_field { ShareField }
+import ./tin_anchor { TinAnchor }
 import ./tin_rules
 import ./tin_storage
 import ./tune_rules { Tune }
 
-// Whether the tin has been scrolled up to the middle of the window. Then style.css holds it still.
-pub var is_tin_in_reach = false
-
-fn watch_reach(tin_drawn: HTMLElement) {
-  // An empty tin has nothing to reach for, and a test needs Chromium once anything is measured.
-  await until not tin_storage.contents.tunes.is_empty()
-  IntersectionObserver(
-    entries => for entry in entries { @is_tin_in_reach = entry.is_intersecting },
-    root_margin: "100% 0px -50%",
-  ).observe(tin_drawn)
-}
-
 pub view SeedTin() {
   live tunes = tin_storage.contents.tunes
 
-  <section class="tin" aria-label="Seed tin" tabindex="-1" on.mount={await watch_reach(element)}>
+  <TinAnchor class="tin" aria-label="Seed tin" tabindex="-1">
     <header>
       <h2>"Seed Tin"</h2>
       <b>"{@tunes.size} of {tin_rules.capacity}"</b>
@@ -44,7 +32,7 @@ pub view SeedTin() {
         for kept in @tunes key (kept.low, kept.high) { <KeptTune kept={kept}/> }
       </ul>
     }
-  </section>
+  </TinAnchor>
 }
 
 view KeptTune(kept: Tune) {
