@@ -113,72 +113,12 @@ h1 small {
 .controls p { font-size: 0.9rem; font-style: italic; white-space: nowrap }
 .controls b { font-style: normal }
 
-.controls input { display: block; width: 100%; appearance: none }
-.controls input::-webkit-slider-runnable-track { background: none }
-.controls input::-moz-range-track { background: none }
-.controls input::-moz-range-progress { background: none }
-
 .current { grid-area: 2 / 1 / auto / -1 }
 .current b { margin-right: 0.3em }
-
-.current input {
-  height: 1.5rem;
-  background: linear-gradient(to right, #e2603a, var(--rule), #e0a91f) center / 100% 6px no-repeat;
-}
-
-.current input::-webkit-slider-thumb {
-  border-image: none;
-  background: var(--sea);
-  box-shadow: none;
-}
-
-.current input::-moz-range-thumb { border-image: none; background: var(--sea); box-shadow: none }
 
 /* The label's width is fixed, or the slider would shift under the finger that moves it. */
 .volume { display: grid; grid-template-columns: 3.4rem 1fr; align-items: center; gap: 0.4rem }
 .volume p { display: grid; line-height: 1.15 }
-
-/* A wedge with a handle in Listen's red, so that it isn't taken for the current's slider. */
-.volume input {
-  height: max(2.5rem, 40px);
-  overflow: visible;
-  border-radius: 0;
-  background: linear-gradient(to top left, var(--rule) 49%, #0000 51%) center / 100% 1.3rem no-repeat;
-}
-
-.volume input::-webkit-slider-thumb {
-  width: 0.75rem;
-  height: 1.9rem;
-  margin: 0;
-  border: 0;
-  border-radius: var(--radius);
-  background: var(--red);
-  box-shadow: none;
-}
-
-.volume input::-moz-range-thumb {
-  width: 0.75rem;
-  height: 1.9rem;
-  border: 0;
-  border-radius: var(--radius);
-  background: var(--red);
-  box-shadow: none;
-}
-
-/* High contrast would take away the backgrounds that the sliders are drawn with. */
-@media (forced-colors: active) {
-  .controls input {
-    --rule: CanvasText;
-    --red: Highlight;
-    --sea: Highlight;
-
-    outline-color: Highlight;
-    forced-color-adjust: none;
-  }
-
-  .current input { background-image: linear-gradient(CanvasText, CanvasText) }
-  .controls input::-webkit-slider-thumb { outline: 2px solid Canvas }
-}
 
 [role="alert"] { margin-top: 0.5rem; color: var(--red) }
 
