@@ -1,10 +1,9 @@
 // The back of the packet: the calendar, the seed tin, and the growing advice.
 import widgets/dialog
-import ./calendar_storage
 import ./calendar_view { Calendar }
+import ./notices { Notices }
 import ./player
 import ./settings_storage
-import ./tin_storage
 import ./tin_view { SeedTin }
 import ./tone { Voice }
 import ./tuning { Tuning }
@@ -22,26 +21,11 @@ action ask_to_sow_afresh() {
   if is_sure { player.sow_afresh() }
 }
 
-action ask_to_keep_this_garden() {
-  skip if running
-
-  is_sure = await dialog.confirm(
-    "Keep this calendar instead?",
-    detail: "It will replace the one that the other tab saved.",
-    accept: "Replace it",
-    decline: "Leave it",
-    is_destructive: true,
-  )
-  if is_sure { player.keep_this_garden() }
-}
-
 pub view Back() {
   <section class="packet back" aria-label="Back of the packet">
     <p class="flap">"Yeti Crab · Kiwa puravida · A Hardy Perennial"</p>
     <div class="frame" tabindex="-1">
-      <DamageNotice/>
-      <TinDamageNotice/>
-      if player.is_supplanted { <Supplanted/> }
+      <Notices/>
       <Calendar/>
       <SeedTin/>
       <Directions/>
@@ -51,45 +35,6 @@ pub view Back() {
       </footer>
     </div>
   </section>
-}
-
-view DamageNotice() {
-  // This is read once, as the page opens, since the first harvest replaces the damaged save.
-  var is_showing = calendar_storage.is_damaged
-
-  if @is_showing {
-    <div class="notice">
-      <p role="alert">"The saved calendar couldn't be read, so a new packet was sown."</p>
-      <button class="small" on.click={@is_showing = false}>"Dismiss"</button>
-    </div>
-  }
-}
-
-view TinDamageNotice() {
-  var is_showing = false
-
-  // The notice stays after a Keep has replaced the damaged tin.
-  task notice_damage {
-    run while tin_storage.is_damaged
-
-    @is_showing = true
-  }
-
-  if @is_showing {
-    <div class="notice">
-      <p role="alert">"The saved tin couldn't be read, so it starts empty."</p>
-      <button class="small" on.click={@is_showing = false}>"Dismiss"</button>
-    </div>
-  }
-}
-
-view Supplanted() {
-  <div class="notice supplanted">
-    <p role="alert">
-      "Another tab has changed the saved calendar, so this one isn’t being kept. Reload to take up the saved one."
-    </p>
-    <button class="small" on.click={ask_to_keep_this_garden()}>"Keep this one"</button>
-  </div>
 }
 
 view InstrumentChoices() {
