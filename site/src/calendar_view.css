@@ -55,18 +55,11 @@ li[aria-current="true"] .month { background: var(--red); color: var(--shell) }
 .variety { display: grid; font-size: 0.86rem; line-height: 1.05; white-space: nowrap }
 .variety small { color: var(--faded); font-size: 0.72rem; font-style: italic }
 
-li > svg {
-  position: absolute;
-  grid-area: 1 / 3 / 2 / 4;
-  width: 100%;
-  height: 100%;
-  overflow: visible;
-}
+.beds { position: absolute; grid-area: 1 / 3 / 2 / 4; height: 100% }
 
 line { stroke: var(--crop-ink); stroke-width: 1.7 }
 line.sprout { stroke-width: 0.8 }
 circle { stroke: var(--crop-ink); stroke-width: 1.2; transform-box: fill-box; transform-origin: center }
-.bare { fill: var(--rule); stroke: none }
 .eaten { fill: var(--shell) }
 .missed { fill: var(--crop-ink) }
 .growing { fill: var(--unripe); stroke: var(--ink) }
@@ -90,7 +83,7 @@ circle { stroke: var(--crop-ink); stroke-width: 1.2; transform-box: fill-box; tr
 @media (width < 64rem), (pointer: coarse) {
   .headings, li { grid-template-columns: 2.9rem 8.4rem 1fr calc(40px + max(40px, 2.9rem) + 0.5rem) }
   ol { --row-height: 46px }
-  li circle:not(.bare) { scale: 1.25 }
+  li circle { scale: 1.25 }
 }
 
 /* On a phone the buttons go under the name, and the month is on its side, to leave the dots room. */
@@ -100,11 +93,11 @@ circle { stroke: var(--crop-ink); stroke-width: 1.2; transform-box: fill-box; tr
   .headings > span:first-child { visibility: hidden }
   ol { --row-height: 4.9rem }
   li { grid-template-rows: 1fr 44px }
-  li > svg { grid-row: 1 / 3 }
+  .beds { grid-row: 1 / 3 }
   .variety { font-size: 0.76rem }
   .variety small, .month { font-size: 0.66rem }
   .buttons { grid-area: 2 / 2; padding-left: 0.4rem }
-  li circle:not(.bare) { scale: 1.6; stroke-width: 0.8 }
+  li circle { scale: 1.6; stroke-width: 0.8 }
 
   .month {
     display: flex;
@@ -133,5 +126,5 @@ circle { stroke: var(--crop-ink); stroke-width: 1.2; transform-box: fill-box; tr
   }
 
   /* The oldest harvest's parent is gone, and its lines would cross the short rows above. */
-  .blank + li > svg { overflow: hidden }
+  .blank + li > .beds { overflow: hidden }
 }

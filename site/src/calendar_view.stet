@@ -4,7 +4,7 @@ import icons { Icon }
 import page
 import ./almanac { VerseNumber }
 import ./bristles { Place, Side }
-import ./dots { across, down }
+import ./dots { DotRow, across, down }
 import ./encore { EncoreButton }
 import ./keep_button { KeepButton }
 import ./player
@@ -96,33 +96,30 @@ fn is_row_focused() -> Bool {
 }
 
 view Month(number: VerseNumber, is_last_years: Bool) {
-  live sown = player.find_verse(number)
+  live verse = player.find_verse(number)
   live child = player.find_verse(number + 1)
 
   <li
     class={almanac.season(number).name}
-    class.blank={@sown is none}
+    class.blank={@verse is none}
     aria-current={player.heard_number == Int(number)}
   >
     <span class="month">
       {almanac.month(number).first_bytes(3)}
       if is_last_years { " " <em>"last year"</em> }
     </span>
-    if @sown is some(sown) {
+    if @verse is some(verse) {
       <span class="variety">
-        <b>{sown.name().text()}</b>
-        <small>"No. {number}, from {origin(sown)}"</small>
+        <b>{verse.name().text()}</b>
+        <small>"No. {number}, from {origin(verse)}"</small>
       </span>
-      <svg
-        role="img"
-        aria-label="{sown.low.colonies.size} low notes and {sown.high.colonies.size} high"
-      >
-        for side in Side.all { <Bed sown={sown} child={@child} side={side}/> }
-      </svg>
+      <DotRow class="beds" low={verse.low.places()} high={verse.high.places()}>
+        for side in Side.all { <Bed verse={verse} child={@child} side={side}/> }
+      </DotRow>
       if @child is not none {
         <span class="buttons">
-          <EncoreButton wanted={:harvest(sown)} title="No. {number}"/>
-          <KeepButton wanted={Tune.of(sown)} title="No. {number}"/>
+          <EncoreButton wanted={:harvest(verse)} title="No. {number}"/>
+          <KeepButton wanted={Tune.of(verse)} title="No. {number}"/>
         </span>
       }
     }
@@ -139,15 +136,12 @@ fn origin(verse: Verse) -> Text {
   }
 }
 
-// One arm's bristles, as a row of plants. Its lines begin at the dots of the month above.
-view Bed(sown: Verse, child: Verse?, side: Side) {
-  colonies = sown.arm(side).colonies
+// One arm's notes, as a row of plants. Its lines begin at the dots of the month above.
+view Bed(verse: Verse, child: Verse?, side: Side) {
+  colonies = verse.arm(side).colonies
 
   <g class={side.name}>
-    for place in bristles.places {
-      <circle class="bare" cx="{across(side, place)}%" cy="{down(place)}%" r="1"/>
-    }
-    if sown.number > 1 and not sown.is_sown() {
+    if verse.number > 1 and not verse.is_sown() {
       for colony in colonies {
         <line
           class.sprout={colony.source != colony.place}

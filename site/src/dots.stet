@@ -17,16 +17,32 @@ pub fn down(place: Place) -> F64 {
 expect (across(:low, 12), across(:low, 0), across(:high, 0), across(:high, 12))
   == (3.5, 45.5, 54.5, 96.5)
 
+// The row for notes on these places. It draws the bare bristles, and its children draw the notes.
+pub view DotRow(low: [Place], high: [Place], children: view(), ...svg) {
+  <svg role="img" aria-label="{low.size} low notes and {high.size} high" ...>
+    <BareDots side={:low} notes={low}/>
+    <BareDots side={:high} notes={high}/>
+    children()
+  </svg>
+}
+
+view BareDots(side: Side, notes: [Place]) {
+  for place in bristles.places {
+    if not notes.has(place) {
+      <circle class="bare" cx="{across(side, place)}%" cy="{down(place)}%" r="1"/>
+    }
+  }
+}
+
 pub view TuneDots(shown: Tune) {
-  <svg class="dots" role="img" aria-label="{shown.low.size} low notes and {shown.high.size} high">
-    for bristle in bristles.all key (bristle.side, bristle.place) {
-      is_note = shown.has(bristle)
+  <DotRow class="dots" low={shown.low} high={shown.high}>
+    for bristle in bristles.all.filter(it => shown.has(it)) key (bristle.side, bristle.place) {
       <circle
-        class="{bristle.side.name} {if is_note { "note" } else { "bare" }}"
+        class="{bristle.side.name} note"
         cx="{across(bristle.side, bristle.place)}%"
         cy="{down(bristle.place)}%"
-        r={if is_note { "2.3%" } else { "1" }}
+        r="2.3%"
       />
     }
-  </svg>
+  </DotRow>
 }
