@@ -1,4 +1,4 @@
-import test_tabs { BrowserTab, css, role, wait }
+import test_tabs { css, role, wait }
 import ./almanac
 import ./helpers {
   FakeSpeaker, bristles_with, grown_garden, notices, open_garden, open_saved, tin_names,

@@ -1,4 +1,4 @@
-import test_tabs { BrowserTab, css, role, wait }
+import test_tabs { css, role, wait }
 import ./helpers {
   FakeSpeaker, bristles_with, comes_true, grown_garden, marks, open_garden, open_saved,
   wait_for_harvest,

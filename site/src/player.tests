@@ -1,5 +1,5 @@
-import test_tabs { BrowserTab, css, open_blank_tab, wait }
-import ./bristles { Bristle, Place }
+import test_tabs { css, wait }
+import ./bristles { Bristle }
 import ./helpers {
   FakeSpeaker, bristles_rung, bristles_with, grown_garden, is_harvesting, open_garden, open_saved,
   position, rings, tones_played, tuft, wait_for_harvest,

@@ -1,4 +1,4 @@
-import test_tabs { BrowserTab, css, role }
+import test_tabs { css, role }
 import ./helpers {
   FakeSpeaker, fill_tin, grown_garden, grown_tunes, notes_of, notices, open_garden, open_saved,
   throw_away, tin_dots, tin_names, tin_text,

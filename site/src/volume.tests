@@ -1,4 +1,4 @@
-import test_tabs { BrowserTab, css, open_tab, role, wait }
+import test_tabs { BrowserTab, css, role, wait }
 import ./helpers {
   FakeSpeaker, comes_true, crab_drawn, fill_tin, grown_garden, grown_tunes, open_garden, open_saved,
   slid_to, tin_names, tones_played,
