@@ -17,22 +17,24 @@ pub view Notices() {
     @shows_tin_damage = true
   }
 
-  <DamageNotice is_showing={edit @shows_calendar_damage}>
-    "The saved calendar couldn't be read, so a new packet was sown."
-  </DamageNotice>
-  <DamageNotice is_showing={edit @shows_tin_damage}>
-    "The saved tin couldn't be read, so it starts empty."
-  </DamageNotice>
+  if @shows_calendar_damage {
+    <DamageNotice on.dismiss={@shows_calendar_damage = false}>
+      "The saved calendar couldn't be read, so a new packet was sown."
+    </DamageNotice>
+  }
+  if @shows_tin_damage {
+    <DamageNotice on.dismiss={@shows_tin_damage = false}>
+      "The saved tin couldn't be read, so it starts empty."
+    </DamageNotice>
+  }
   if player.is_supplanted { <Supplanted/> }
 }
 
-view DamageNotice(edit is_showing: Bool, children: view()) {
-  if @is_showing {
-    <div class="notice">
-      <p role="alert">children()</p>
-      <button class="small" on.click={@is_showing = false}>"Dismiss"</button>
-    </div>
-  }
+view DamageNotice(children: view(), on.dismiss) {
+  <div class="notice">
+    <p role="alert">children()</p>
+    <button class="small" on.click={on.dismiss()}>"Dismiss"</button>
+  </div>
 }
 
 view Supplanted() {
